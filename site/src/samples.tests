@@ -1,0 +1,40 @@
+// A hall that has been worked out by hand, for the other tests to share.
+import ./clerk { Clerk }
+import ./hall { Hall, Line }
+
+pub fn sample_lines() -> List<Line> {
+  [
+    // This has 3 heads and 14 scrolls, moves at minute 21, and takes 48 minutes.
+    Line {
+      clerk: Clerk { greeting: 2, per_scroll: 3 },
+      heard: [1, 3, 1],
+      waiting: [5, 6, 3],
+      lure: :fewest_heads,
+    },
+    // This has 5 heads and 15 scrolls, moves at minute 20, and takes 30 minutes.
+    Line {
+      clerk: Clerk { greeting: 3, per_scroll: 1 },
+      heard: [2, 5, 4],
+      waiting: [2, 4, 3, 1, 5],
+      lure: :dark_horse,
+    },
+    // This has 5 heads and 7 scrolls, moves at minute 19, and takes 42 minutes.
+    Line {
+      clerk: Clerk { greeting: 7, per_scroll: 1 },
+      heard: [1, 4],
+      waiting: [1, 2, 1, 1, 2],
+      lure: :fewest_scrolls,
+    },
+    // This has 6 heads and 16 scrolls, moves at minute 26, and takes 56 minutes.
+    Line {
+      clerk: Clerk { greeting: 4, per_scroll: 2 },
+      heard: [2, 1, 4],
+      waiting: [3, 2, 4, 1, 4, 2],
+      lure: :moved_last,
+    },
+  ]
+}
+
+pub fn sample_hall() -> Hall {
+  Hall.checked(sample_lines()) else panic("the sample is fair")
+}
