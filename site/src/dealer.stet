@@ -1,0 +1,91 @@
+// Deals each afternoon's hall. All of the game's chance is spent here, before the doors open.
+import random { Rng }
+import ./clerk { Clerk, Petition, most_scrolls, reveals_rates }
+import ./hall { Hall, Line, line_count }
+import ./lure { Lure }
+
+pub const afternoons_per_term = 8
+
+// The most people who wait in one line at the bell. The picture has room for them and the player.
+pub const longest_queue = 7
+
+// These range from the chatty, who skim, to the curt, who read every word.
+const staff: List<Clerk> = [
+  Clerk { greeting: 7, per_scroll: 1 },
+  Clerk { greeting: 6, per_scroll: 1 },
+  Clerk { greeting: 5, per_scroll: 1 },
+  Clerk { greeting: 4, per_scroll: 1 },
+  Clerk { greeting: 3, per_scroll: 1 },
+  Clerk { greeting: 6, per_scroll: 2 },
+  Clerk { greeting: 4, per_scroll: 2 },
+  Clerk { greeting: 3, per_scroll: 2 },
+  Clerk { greeting: 2, per_scroll: 2 },
+  Clerk { greeting: 1, per_scroll: 2 },
+  Clerk { greeting: 4, per_scroll: 3 },
+  Clerk { greeting: 2, per_scroll: 3 },
+  Clerk { greeting: 1, per_scroll: 3 },
+  Clerk { greeting: 1, per_scroll: 4 },
+]
+
+// Returns the hall for an afternoon, which counts from 0. The same seed always deals the same one.
+pub fn deal(seed: Int, afternoon: Size) -> Hall {
+  winner = winners(seed, afternoon / afternoons_per_term)[afternoon % afternoons_per_term]
+  var rng = random.stream(seed, 2 * afternoon)
+  hall_won_by(winner, edit rng)
+}
+
+// Each lure wins equally often in a term. So none of them is worth more than a guess, and whoever
+// follows one more often than the others is overweighting it.
+fn winners(seed: Int, term: Size) -> List<Lure> {
+  var lures = Lure.all.repeat(afternoons_per_term / line_count)
+  var rng = random.stream(seed, 2 * term + 1)
+  rng.shuffle(edit lures)
+  lures
+}
+
+fn hall_won_by(winner: Lure, edit rng: Rng) -> Hall {
+  claim result.lines[result.quickest].lure == winner
+
+  loop {
+    hall = Hall.checked(propose_lines(edit rng)) else continue
+    best = hall.lines[hall.quickest]
+
+    // A line that takes over twice as long as the best is too plainly bad to tempt anyone.
+    if best.lure == winner and hall.longest_wait() <= 2 * best.wait() { return hall }
+  }
+}
+
+fn propose_lines(edit rng: Rng) -> List<Line> {
+  clerks = rng.sample(staff, line_count)
+  fewest_heads = rng.between(3, 4)
+  var lines = List<Line>()
+  for index, lure in Lure.all {
+    clerk = clerks[index]
+    heard = propose_heard(clerk, lure, edit rng)
+    lines.push(Line { clerk, heard, waiting: propose_waiting(lure, fewest_heads, edit rng), lure })
+  }
+
+  rng.shuffle(edit lines)
+  lines
+}
+
+// Every clerk works for most of the preview, and the one who stops last does so by a gap that's
+// long enough to notice.
+fn propose_heard(clerk: Clerk, lure: Lure, edit rng: Rng) -> List<Petition> {
+  (earliest, latest) = if lure == :moved_last { (25, 28) } else { (20, 23) }
+  loop {
+    var heard = List<Petition>()
+    while clerk.minutes_for_all(heard) < earliest { heard.push(rng.between(1, 5)) }
+    if clerk.minutes_for_all(heard) <= latest and reveals_rates(heard) { return heard }
+  }
+}
+
+fn propose_waiting(lure: Lure, fewest_heads: Int, edit rng: Rng) -> List<Petition> {
+  (heads, least, most) = match lure {
+    :fewest_heads => (fewest_heads, 3, most_scrolls)
+    :fewest_scrolls => (rng.between(fewest_heads + 1, longest_queue), 1, 2)
+    :moved_last | :dark_horse => (rng.between(fewest_heads + 1, longest_queue), 1, 5)
+  }
+
+  List.filled_by(heads, _ => Petition(rng.between(least, most)))
+}

@@ -1,0 +1,28 @@
+test "any seed deals a hall that fits the picture, with a short preview" (
+  seed: Int,
+  afternoon: u32,
+) {
+  hall = deal(seed, afternoon)
+  expect hall.lines.all(line => 3 <= line.heads() <= 7)
+  expect 26 <= hall.preview_minutes() <= 29
+}
+
+test "each lure wins twice in every term" {
+  (seed, term) = (each(0..5), each(0..3))
+  halls = List.filled_by(8, day => deal(seed, term * 8 + day))
+  for lure in Lure.all {
+    expect halls.count(hall => hall.lines[hall.quickest].lure == lure) == 2
+  }
+}
+
+test "a hall depends on its seed and its afternoon, and on nothing else" {
+  expect deal(7, 3) == deal(7, 3)
+  expect deal(7, 3) != deal(8, 3) and deal(7, 3) != deal(7, 4)
+}
+
+test "no desk is the lucky one" {
+  halls = List.filled_by(400, afternoon => deal(1, afternoon))
+  for desk in 0..4 {
+    expect 75 <= halls.count(hall => hall.quickest == desk) <= 125
+  }
+}
