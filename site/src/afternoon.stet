@@ -1,0 +1,114 @@
+// The course of one afternoon: watch, choose, and see the lines play out.
+import ./clerk { Progress }
+import ./hall { Desk, Hall }
+
+pub type Phase =
+  | closed
+  | watching(minute: Size)
+  | choosing
+  | rewatching(minute: Size)
+  | racing(chosen: Desk, minute: Size)
+  | settled(chosen: Desk)
+
+pub type Afternoon { pub readonly hall: Hall, pub readonly phase: Phase }
+
+pub fn Afternoon.new(take hall: Hall) -> Afternoon {
+  claim not result.can_join() and result.chosen() is none
+
+  Afternoon { hall, phase: :closed }
+}
+
+pub fn Afternoon.can_join(self) -> Bool { @phase is :choosing | :rewatching(_) }
+
+pub fn Afternoon.is_running(self) -> Bool {
+  @phase is :watching(_) | :rewatching(_) | :racing(_, _)
+}
+
+pub fn Afternoon.chosen(self) -> Desk? {
+  match @phase {
+    :racing(chosen, _) | :settled(chosen) => chosen
+    :closed | :watching(_) | :choosing | :rewatching(_) => none
+  }
+}
+
+// How much of the preview has been shown.
+pub fn Afternoon.preview_minute(self) -> Size {
+  match @phase {
+    :closed => 0
+    :watching(minute) | :rewatching(minute) => minute
+    :choosing | :racing(_, _) | :settled(_) => @hall.preview_minutes()
+  }
+}
+
+// How long the player and the ghosts have been in line.
+pub fn Afternoon.race_minute(self) -> Size {
+  match @phase {
+    :closed | :watching(_) | :choosing | :rewatching(_) => 0
+    :racing(_, minute) => minute
+    :settled(_) => @hall.longest_wait()
+  }
+}
+
+// What a desk is doing now. Its `served` counts from when the doors opened.
+pub fn Afternoon.progress(self, desk: Desk) -> Progress {
+  line = @hall.lines[desk]
+  if @chosen() is none { return line.clerk.progress(line.heard, @preview_minute()) }
+
+  progress = line.clerk.progress(line.waiting, @race_minute())
+  Progress { ..progress, served: line.heard.size + progress.served }
+}
+
+// Whether the player or the ghost in a line has reached its desk.
+pub fn Afternoon.has_arrived(self, desk: Desk) -> Bool {
+  // The race that's shown takes exactly as long as the sum says.
+  claim result == (@chosen() is not none and @race_minute() >= @hall.lines[desk].wait())
+
+  @chosen() is not none and @progress(desk).activity == :resting
+}
+
+// Opens the doors, or shows the preview again to a player who hasn't chosen yet.
+pub fn Afternoon.watch(edit self) {
+  claim @hall == old @hall and @chosen() == old @chosen() and @can_join() == old @can_join()
+
+  match @phase {
+    :closed => @phase = :watching(0)
+    :choosing => @phase = :rewatching(0)
+    else => {}
+  }
+}
+
+// Lets one minute pass.
+pub fn Afternoon.tick(edit self) {
+  claim @hall == old @hall and @chosen() == old @chosen()
+
+  // The choice opens only after every petition of the preview has been seen to finish.
+  claim if @can_join() and not old @can_join() {
+    every line in @hall.lines { line.moved_at() <= old @preview_minute() }
+  }
+
+  @phase = match @phase {
+    :watching(minute) | :rewatching(minute) if minute + 1 >= @hall.preview_minutes() => :choosing
+    :watching(minute) => :watching(minute + 1)
+    :rewatching(minute) => :rewatching(minute + 1)
+    :racing(chosen, minute) if minute >= @hall.longest_wait() => :settled(chosen)
+    :racing(chosen, minute) => :racing(chosen, minute + 1)
+    :closed | :choosing | :settled(_) => return
+  }
+}
+
+// Returns false if it's too early to choose, or if a line has been chosen already.
+pub fn Afternoon.join(edit self, desk: Desk) -> Bool {
+  claim result == old @can_join() and @hall == old @hall
+  claim if result { @chosen() == desk } else { identical(self, old self) }
+  claim if old @chosen() is not none { not result }
+
+  if not @can_join() { return false }
+  @phase = :racing(desk, 0)
+  true
+}
+
+pub fn Afternoon.skip_race(edit self) {
+  claim @hall == old @hall and @chosen() == old @chosen() and @can_join() == old @can_join()
+
+  if @phase is :racing(chosen, _) { @phase = :settled(chosen) }
+}
