@@ -39,6 +39,7 @@ pub fn Clerk.progress(self, queue: [Petition], elapsed: Size) -> Progress {
   claim @minutes_for_all(queue[..result.served]) <= elapsed
   claim result.served == queue.size or elapsed < @minutes_for_all(queue[..result.served + 1])
   claim (result.activity == :resting) == (result.served == queue.size)
+  claim (result.activity == :resting) == (elapsed >= @minutes_for_all(queue))
 
   var left: Int = elapsed
   for served, petition in queue {
