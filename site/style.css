@@ -1,4 +1,5 @@
 @import "stet/look";
+@import "./styles/herald.css";
 @import "./styles/hall.css";
 @import "./styles/scene.css";
 

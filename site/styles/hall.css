@@ -34,3 +34,35 @@
   overflow: hidden;
   background: var(--wall);
 }
+
+.lane.chosen { outline: 3px solid var(--gold); }
+.lane-end { grid-area: end; display: grid; place-items: center; }
+
+.join {
+  min-height: 2.75rem;
+  padding-inline: 1.3rem;
+  border: 0;
+  background: var(--livery);
+  color: #fff;
+  font-size: 1.05rem;
+  font-weight: 700;
+}
+
+.join:disabled { opacity: 0.25; }
+
+/* The whole lane is the button's target, and shows where the player would stand. */
+.join:enabled::after { content: ""; position: absolute; inset: 0; cursor: pointer; }
+.lane:has(.join:enabled:is(:hover, :focus-visible)) { outline: 3px solid var(--gold); }
+.lane:has(.join:is(:hover, :focus-visible)) .tempted { opacity: 1; }
+
+.stopwatch {
+  display: grid;
+  place-content: center;
+  place-self: stretch;
+  color: var(--faded-ink);
+  text-align: center;
+}
+
+.stopwatch strong { font: 700 1.6rem/1.1 var(--font-heading); font-variant-numeric: tabular-nums; }
+.stopwatch.arrived { background: #e6d5b0; color: var(--ink); }
+.stopwatch.first { background: var(--win); color: #fff; }

@@ -21,6 +21,10 @@
 .reading .bubble { fill: var(--reading); }
 .reading .speech { fill: var(--ink); }
 
+/* This is how long it takes to shuffle forward by one place. */
+.play { --step: 600ms; }
+.play.hurried { --step: 280ms; }
+
 .walker.gone { opacity: 0; }
 .tempted { opacity: 0; }
 

@@ -1,0 +1,67 @@
+// The page's state: the saved diary, the afternoon that's on show, and the clock that drives it.
+import storage
+import ./afternoon { Afternoon }
+import ./dealer
+import ./diary { Date, Diary, Entry }
+import ./hall { Desk }
+
+const preview_minute = 520ms
+const whole_race = 7s
+
+var blank_diary = new_diary()
+live saved = storage.slot("diary", @blank_diary, on.outside_change: follow_other_tab())
+
+pub var date = @saved.value.next_date()
+pub var today = afternoon_on(@date)
+
+// How long a palace minute lasts on the screen.
+pub live minute_length = if @today.chosen() is none {
+  preview_minute
+} else {
+  whole_race / @today.hall.longest_wait()
+}
+
+task run_clock {
+  run while @today.is_running()
+  restart on @minute_length
+
+  loop {
+    await sleep(@minute_length)
+
+    // A hidden tab gets no frames, so the clerks wait for the player to come back.
+    if not Window.is_visible() { _ = await Window.next_frame() }
+    @today.tick()
+  }
+}
+
+pub fn watch() { @today.watch() }
+
+// The choice is saved at once, so reloading in the middle of a losing race doesn't undo it.
+pub fn join(desk: Desk) {
+  if not @today.join(desk) { return }
+
+  (played_on, entry) = (@date, Entry(@today.hall, desk))
+  @saved.change(it => it.record(played_on, entry))
+}
+
+pub fn skip_race() { @today.skip_race() }
+
+pub fn begin_next_afternoon() {
+  turn_to_next_date()
+  watch()
+}
+
+// An afternoon that has been played or erased in another tab can't be played here.
+fn follow_other_tab() {
+  next = @saved.value.next_date()
+  if next.seed != @date.seed or (@today.chosen() is none and next != @date) { turn_to_next_date() }
+}
+
+fn turn_to_next_date() {
+  @date = @saved.value.next_date()
+  @today = afternoon_on(@date)
+}
+
+fn afternoon_on(day: Date) -> Afternoon { Afternoon(dealer.deal(day.seed, day.number)) }
+
+fn new_diary() -> Diary { Diary { seed: u32(Random.below(1 << 32)) } }

@@ -1,0 +1,89 @@
+// The announcement above the hall, which says what's happening and what to do next.
+import icons { Icon }
+import ./cast { clerk_name }
+import ./game
+import ./hall { Desk }
+
+pub view Herald() {
+  <div class="herald">
+    <PalaceClock minutes={game.today.preview_minute() + game.today.race_minute()}/>
+    <div class="announcement" role="status"><Announcement/></div>
+    <div class="actions"><Actions/></div>
+  </div>
+}
+
+view Announcement() {
+  match game.today.phase {
+    :closed => {
+      <h2>"Always in the wrong line?"</h2>
+      <p>
+        "Watch four palace clerks at work, then join the line that will get you to a desk first."
+      </p>
+    }
+    :watching(_) | :rewatching(_) => {
+      <h2>"Watch the clerks"</h2>
+      <p>"Some are slow to say hello, and some are slow to read. None ever changes pace."</p>
+    }
+    :choosing => {
+      <h2>"Tea break. Pick your line!"</h2>
+      <p>"The clerks will all start again together. Whose line will be cleared first?"</p>
+    }
+    :racing(chosen, _) => {
+      <h2>"You join {clerk_name(game.date.number, chosen)}’s line"</h2>
+      <p>"Your ghosts try the other three."</p>
+    }
+    :settled(chosen) => <Outcome chosen={chosen}/>
+  }
+}
+
+view Outcome(chosen: Desk) {
+  <h2>
+    if chosen == game.today.hall.quickest {
+      "You picked the quickest line!"
+    } else {
+      "A ghost beat you"
+    }
+  </h2>
+}
+
+view Actions() {
+  match game.today.phase {
+    :closed => <button class="primary" on.click={game.watch()}>
+      <Icon name={icons.play}/>"Start watching"
+    </button>
+    :watching(minute) | :rewatching(minute) => {
+      <p class="countdown">"Tea in {game.today.hall.preview_minutes() - minute} min"</p>
+    }
+    :choosing => <button on.click={game.watch()}>
+      <Icon name={icons.rotate_ccw}/>"Watch again"
+    </button>
+    // Both buttons keep their places, so a double click on Skip doesn't skip the result too.
+    :racing(_, _) | :settled(_) => {
+      is_racing = game.today.is_running()
+      <button class="skip" disabled={not is_racing} on.click={game.skip_race()}>"Skip"</button>
+      <button
+        class="primary"
+        disabled={is_racing}
+        autofocus={not is_racing}
+        on.click={game.begin_next_afternoon()}
+      >
+        "Next afternoon"
+      </button>
+    }
+  }
+}
+
+// The doors open at one o'clock.
+view PalaceClock(minutes: Int) {
+  <svg
+    class="clock"
+    viewBox="-30 -30 60 60"
+    role="img"
+    aria-label="The time is {1 + minutes / 60}:{(minutes % 60).zero_pad(2)}"
+  >
+    <circle class="face" r="27"/>
+    for hour in 0..12 { <path d="M0 -23 v4" transform="rotate({hour * 30})"/> }
+    <path class="hand" d="M0 2 V-12" stroke-width="3.5" style.rotate="{30 + minutes / 2}deg"/>
+    <path class="hand" d="M0 3 V-20" stroke-width="2.2" style.rotate="{minutes * 6}deg"/>
+  </svg>
+}

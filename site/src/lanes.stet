@@ -1,0 +1,75 @@
+// The hall as it's played: the herald, and a lane for each line.
+import ./cast { clerk_name }
+import ./game
+import ./hall { Desk, line_count }
+import ./herald { Herald }
+import ./scene { Scene }
+
+pub view Lanes() {
+  <div
+    class="play"
+    class.running={game.today.is_running()}
+    class.hurried={game.today.chosen() is not none}
+    style.--minute="{game.minute_length.ms()}ms"
+  >
+    <Herald/>
+    <div class="hall light" key={game.date}>
+      for desk in 0..line_count { <Lane desk={desk}/> }
+    </div>
+  </div>
+}
+
+view Lane(desk: Desk) {
+  live line = game.today.hall.lines[desk]
+  live name = clerk_name(game.date.number, desk)
+
+  <section
+    class="lane desk-{desk}"
+    class.chosen={game.today.chosen() == desk}
+    aria-label="{@name}’s line"
+  >
+    <div class="clerk">
+      <h3>{@name}</h3>
+    </div>
+    <div class="room">
+      <Scene afternoon={game.today} number={game.date.number} desk={desk}/>
+    </div>
+    <div class="lane-end">
+      if game.today.chosen() is none {
+        <button
+          class="join"
+          aria-label="Join {@name}’s line"
+          disabled={not game.today.can_join()}
+          on.click={game.join(desk)}
+        >
+          "Join"
+        </button>
+      } else {
+        <Stopwatch desk={desk} wait={@line.wait()}/>
+      }
+    </div>
+  </section>
+}
+
+view Stopwatch(desk: Desk, wait: Int) {
+  live has_arrived = game.today.has_arrived(desk)
+  live who = if game.today.chosen() == desk { "You" } else { "Ghost" }
+
+  <div
+    class="stopwatch"
+    class.arrived={@has_arrived}
+    class.first={@has_arrived and desk == game.today.hall.quickest}
+  >
+    <strong>"{min(game.today.race_minute(), wait)} min"</strong>
+    <span>
+      if @has_arrived { "{@who} · {ordinal(game.today.hall.place(desk))}" } else { {@who} }
+    </span>
+  </div>
+}
+
+table ordinal(place: Int) -> Str {
+  1    => "1st"
+  2    => "2nd"
+  3    => "3rd"
+  else => "4th"
+}

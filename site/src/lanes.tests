@@ -1,0 +1,64 @@
+import test_tabs { becomes_true, css, wait }
+import ./playing { open_at_tea, open_game }
+
+with test_tabs
+
+test "every petitioner is drawn with their scrolls" {
+  tab = open_game()
+  expect tab.texts(css(".desk-0 .scroll-count")) == ["3", "5", "2", "4", "5", "5", "5", "2"]
+  expect tab.count(css(".desk-0 .scroll")) == 31
+}
+
+test "the clerks work through the preview, and nobody can join until tea" {
+  tab = open_game()
+  expect tab.is_disabled("Join Maud’s line")
+  tab.click("Start watching")
+  wait(2800ms)
+  expect tab.is_visible("Tea in 22 min")
+  expect tab.attribute(css(".clock"), "aria-label") == "The time is 1:05"
+  expect tab.texts(css(".speech")) == ["Good day!", "Scroll 2/4", "Scroll 1/1", "Scroll 2/2"]
+  expect tab.count(css(".desk-1 .scroll")) == 13
+  wait(11s)
+  expect tab.is_disabled("Join Maud’s line")
+  wait(1s)
+  expect not tab.is_disabled("Join Maud’s line")
+  expect tab.count(css(".teacup")) == 4
+  expect tab.texts(css(".desk-2 .walker:not(.gone) .scroll-count")) == ["5", "6", "6", "6"]
+  expect tab.attribute(css(".desk-2 .scene"), "aria-label")
+    == "Scrolls carried, from the front: 5, 6, 6, 6"
+}
+
+test "ghosts join the other lines, and each arrives when its sum says" {
+  tab = open_at_tea()
+  tab.click("Join Tancred’s line")
+  expect tab.is_visible("You join Tancred’s line")
+  expect tab.count(css(".desk-2 .player")) == 1 and tab.count(css(".ghost-copy")) == 3
+  expect becomes_true(8s, () => tab.is_visible("Ghost · 1st"))
+  expect tab.texts(css(".stopwatch strong")) == ["37 min", "37 min", "37 min", "37 min"]
+  expect tab.count(css(".desk-1 .petitioner .walker:not(.gone)")) == 0
+
+  // Tancred's first three petitions take 11, 13 and 13 minutes, so the third has just left.
+  expect tab.count(css(".desk-2 .petitioner .walker:not(.gone)")) == 1
+  wait(4s)
+  expect tab.texts(css(".stopwatch strong")) == ["59 min", "37 min", "50 min", "62 min"]
+  expect tab.texts(css(".stopwatch span"))
+    == ["Ghost · 3rd", "Ghost · 1st", "You · 2nd", "Ghost · 4th"]
+}
+
+test "the preview can be watched again, and left early by joining" {
+  tab = open_at_tea()
+  tab.click("Watch again")
+  expect tab.is_visible("Tea in 27 min") and tab.count(css(".gone")) == 0
+  tab.click("Join Maud’s line")
+  wait(8s)
+  expect tab.is_visible("You picked the quickest line!")
+}
+
+test "the next afternoon has new clerks, who have to be watched too" {
+  tab = open_at_tea()
+  tab.click("Join Maud’s line")
+  expect tab.is_disabled("Next afternoon")
+  tab.click("Skip")
+  tab.click("Next afternoon")
+  expect tab.is_visible("Watch the clerks") and tab.is_disabled("Join Bertram’s line")
+}

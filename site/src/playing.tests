@@ -1,0 +1,24 @@
+// Steps for the page tests to share. They play the diary whose seed is 1, which begins with:
+//
+//   Clerk    Greeting  Scroll  Heard       Waiting               Wait                   Lure
+//   Osric    6         1       3 5         2 4 5 5 5 2           6×6 + 23×1 = 59        dark horse
+//   Maud     3         2       4 3         1 1 1 1 1 1 2         7×3 +  8×2 = 37        fewest scrolls
+//   Tancred  1         2       1 1 2 5     5 6 6 6               4×1 + 23×2 = 50        fewest heads
+//   Ysolde   2         2       2 3 2 2     4 5 1 5 3 2 4         7×2 + 24×2 = 62        moved last
+import json
+import test_tabs { BrowserTab, open_tab, wait }
+import ./diary { Diary, Entry }
+
+pub fn open_game(entries: List<Entry> = []) -> BrowserTab {
+  tab = open_tab("/")
+  tab.store(:local, "diary", json.encode(Diary { seed: 1, entries }))
+  tab.reload()
+  tab
+}
+
+pub fn open_at_tea(entries: List<Entry> = []) -> BrowserTab {
+  tab = open_game(entries: entries)
+  tab.click("Start watching")
+  wait(16s)
+  tab
+}

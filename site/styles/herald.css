@@ -1,0 +1,24 @@
+/* The announcement keeps one height, so that the lanes don't move under the pointer. */
+.herald {
+  display: grid;
+  grid-template-columns: auto 1fr auto;
+  align-items: center;
+  gap: 0 1rem;
+  min-height: 5.75rem;
+}
+
+.announcement h2 { margin: 0; font: 700 1.5rem/1.2 var(--font-heading); }
+.announcement p { margin: 0.15rem 0 0; color: #dccde0; font-size: 0.95rem; line-height: 1.35; }
+
+.actions { display: flex; align-items: center; justify-content: end; gap: 0.5rem; }
+.actions button { min-height: 2.75rem; padding-inline: 1.1rem; font-size: 1rem; }
+.actions button:not(.primary) { border-color: #ffffff55; background: none; color: inherit; }
+.actions .skip:disabled { opacity: 0; }
+.countdown { margin: 0; color: var(--gold); font: 700 1.2rem var(--font-heading); font-variant-numeric: tabular-nums; }
+
+.clock { width: 3.6rem; stroke: var(--ink); stroke-linecap: round; }
+.clock .face { fill: var(--cream); stroke: var(--gold); stroke-width: 4; }
+
+@media (prefers-reduced-motion: no-preference) {
+  .running .hand { transition: rotate var(--minute) linear; }
+}
