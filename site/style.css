@@ -2,6 +2,7 @@
 @import "./styles/herald.css";
 @import "./styles/hall.css";
 @import "./styles/scene.css";
+@import "./styles/tape.css";
 
 @palette { color: #f2b52e; gray: warm }
 

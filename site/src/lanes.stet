@@ -4,6 +4,7 @@ import ./game
 import ./hall { Desk, line_count }
 import ./herald { Herald }
 import ./scene { Scene }
+import ./tape { Tape, TapeLegend }
 
 pub view Lanes() {
   <div
@@ -16,6 +17,7 @@ pub view Lanes() {
     <div class="hall light" key={game.date}>
       for desk in 0..line_count { <Lane desk={desk}/> }
     </div>
+    <TapeLegend/>
   </div>
 }
 
@@ -30,9 +32,29 @@ view Lane(desk: Desk) {
   >
     <div class="clerk">
       <h3>{@name}</h3>
+      <Tape
+        class="ledger"
+        aria-label="Petitions heard before tea"
+        clerk={@line.clerk}
+        queue={@line.heard}
+        elapsed={game.today.preview_minute()}
+        span={game.today.hall.preview_minutes()}
+      />
     </div>
     <div class="room">
       <Scene afternoon={game.today} number={game.date.number} desk={desk}/>
+      <div class="floor">
+        if game.today.chosen() is not none {
+          <Tape
+            class="trail"
+            aria-label="Petitions heard after tea"
+            clerk={@line.clerk}
+            queue={@line.waiting}
+            elapsed={game.today.race_minute()}
+            span={game.today.hall.longest_wait()}
+          />
+        }
+      </div>
     </div>
     <div class="lane-end">
       if game.today.chosen() is none {

@@ -1,0 +1,40 @@
+import test_tabs { css, wait }
+import ./playing { open_at_tea, open_game }
+
+with test_tabs
+
+test "a clerk's ledger gives the time of each petition once it's finished" {
+  tab = open_game()
+  expect tab.count(css(".took")) == 0
+  tab.click("Start watching")
+  wait(4s)
+  expect tab.texts(css(".desk-2 .took")) == ["1 scroll took 3 min", "1 scroll took 3 min"]
+  wait(12s)
+  expect tab.texts(css(".desk-0 .took")) == ["3 scrolls took 9 min", "5 scrolls took 11 min"]
+  expect tab.texts(css(".desk-1 .took")) == ["4 scrolls took 11 min", "3 scrolls took 9 min"]
+}
+
+test "every block is as wide as its minutes, on a scale that the lanes share" {
+  tab = open_at_tea()
+  tab.click("Join Maud’s line")
+  tab.click("Skip")
+  for (tape, span) in [(".ledger", 27.0), (".trail", 62.0)] {
+    minute = tab.bounding_box(css(".desk-0 {tape}")).width / span
+    for (block, minutes) in [
+      ("0 {tape} li:first-child .greeting", 6.0),
+      ("0 {tape} li:first-child i:last-child", 1.0),
+      ("1 {tape} li:last-child .greeting", 3.0),
+      ("1 {tape} li:last-child i:last-child", 2.0),
+    ] {
+      expect (tab.bounding_box(css(".desk-{block}")).width - minutes * minute).abs() < 1.0
+    }
+  }
+}
+
+test "a tape hides the minutes that haven't passed" {
+  tab = open_game()
+  tab.click("Start watching")
+  wait(4900ms)
+  expect tab.is_visible("Tea in 18 min")
+  expect (tab.attribute(css(".desk-0 .ledger"), "style") else "").contains("66.67%")
+}
