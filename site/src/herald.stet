@@ -1,6 +1,7 @@
 // The announcement above the hall, which says what's happening and what to do next.
 import icons { Icon }
 import ./cast { clerk_name }
+import ./diary { Entry }
 import ./game
 import ./hall { Desk }
 
@@ -37,13 +38,16 @@ view Announcement() {
 }
 
 view Outcome(chosen: Desk) {
-  <h2>
-    if chosen == game.today.hall.quickest {
-      "You picked the quickest line!"
-    } else {
-      "A ghost beat you"
-    }
-  </h2>
+  live entry = Entry(game.today.hall, chosen)
+  live winner = clerk_name(game.date.number, game.today.hall.quickest)
+
+  if @entry.is_right() {
+    <h2 class="won">"You picked the quickest line!"</h2>
+    <p>"You took {@entry.followed.line}, and today it paid off."</p>
+  } else {
+    <h2>"A ghost beat you by {@entry.minutes_lost()} minutes"</h2>
+    <p>"You took {@entry.followed.line}. The quickest was {@winner}’s, {@entry.winner.line}."</p>
+  }
 }
 
 view Actions() {

@@ -1,7 +1,7 @@
 // The hall as it's played: the herald, and a lane for each line.
 import ./cast { clerk_name }
 import ./game
-import ./hall { Desk, line_count }
+import ./hall { Desk, Line, line_count }
 import ./herald { Herald }
 import ./scene { Scene }
 import ./tape { Tape, TapeLegend }
@@ -30,17 +30,7 @@ view Lane(desk: Desk) {
     class.chosen={game.today.chosen() == desk}
     aria-label="{@name}’s line"
   >
-    <div class="clerk">
-      <h3>{@name}</h3>
-      <Tape
-        class="ledger"
-        aria-label="Petitions heard before tea"
-        clerk={@line.clerk}
-        queue={@line.heard}
-        elapsed={game.today.preview_minute()}
-        span={game.today.hall.preview_minutes()}
-      />
-    </div>
+    <ClerkCard name={@name} line={@line}/>
     <div class="room">
       <Scene afternoon={game.today} number={game.date.number} desk={desk}/>
       <div class="floor">
@@ -71,6 +61,33 @@ view Lane(desk: Desk) {
       }
     </div>
   </section>
+}
+
+// A clerk's rates are left for the player to work out, until the race is over.
+view ClerkCard(name: Str, line: Line) {
+  <div class="clerk">
+    if game.today.phase is :settled(_) {
+      <div class="nameplate"><h3>{name}</h3><span class="lure">{line.lure.label}</span></div>
+      <p class="sum">
+        <Term class="greeting" count={line.heads()} unit="greetings" rate={line.clerk.greeting}/>
+        <Term class="reading" count={line.scrolls()} unit="scrolls" rate={line.clerk.per_scroll}/>
+      </p>
+    } else {
+      <h3>{name}</h3>
+      <Tape
+        class="ledger"
+        aria-label="Petitions heard before tea"
+        clerk={line.clerk}
+        queue={line.heard}
+        elapsed={game.today.preview_minute()}
+        span={game.today.hall.preview_minutes()}
+      />
+    }
+  </div>
+}
+
+view Term(count: Int, unit: Str, rate: Int, ...i) {
+  <span><i ...></i>"{count} {unit} × {rate} min = {count * rate}"</span>
 }
 
 view Stopwatch(desk: Desk, wait: Int) {

@@ -62,3 +62,20 @@ test "the next afternoon has new clerks, who have to be watched too" {
   tab.click("Next afternoon")
   expect tab.is_visible("Watch the clerks") and tab.is_disabled("Join Bertram’s line")
 }
+
+test "the result shows each line's sum and lure, which are secret until then" {
+  tab = open_at_tea()
+  tab.click("Join Tancred’s line")
+  expect tab.count(css(".sum, .lure")) == 0
+  tab.click("Skip")
+  expect tab.is_visible("A ghost beat you by 13 minutes")
+  expect tab.is_visible(
+    "You took the line with the fewest heads. The quickest was Maud’s, the line with the fewest scrolls."
+  )
+  expect tab.texts(css(".lure")) == ["Dark horse", "Fewest scrolls", "Fewest heads", "Moved last"]
+  expect tab.texts(css(".desk-0 .sum span"))
+    == ["6 greetings × 6 min = 36", "23 scrolls × 1 min = 23"]
+  expect tab.texts(css(".desk-1 .sum span"))
+    == ["7 greetings × 3 min = 21", "8 scrolls × 2 min = 16"]
+  expect tab.texts(css(".desk-2 .walker:not(.gone) .scroll-count")) == ["5", "6", "6", "6"]
+}

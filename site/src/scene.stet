@@ -13,7 +13,7 @@ const spacing = 58
 pub view Scene(afternoon: Afternoon, number: Size, desk: Desk) {
   live line = afternoon.hall.lines[desk]
   live queue = @line.heard + @line.waiting
-  live progress = afternoon.progress(desk)
+  live progress = shown_progress(afternoon, desk)
 
   <svg
     class="scene"
@@ -47,6 +47,12 @@ pub view Scene(afternoon: Afternoon, number: Size, desk: Desk) {
       <InLine class="tempted" place={@queue.size - @progress.served}><Player/></InLine>
     }
   </svg>
+}
+
+// After the race the line is put back as it stood at tea, so the player can see what misled them.
+fn shown_progress(afternoon: Afternoon, desk: Desk) -> Progress {
+  if afternoon.phase is not :settled(_) { return afternoon.progress(desk) }
+  Progress { served: afternoon.hall.lines[desk].heard.size, activity: :resting }
 }
 
 // Place 0 is at the desk, and those who've been served have places below that.

@@ -17,7 +17,6 @@ test "a clerk's ledger gives the time of each petition once it's finished" {
 test "every block is as wide as its minutes, on a scale that the lanes share" {
   tab = open_at_tea()
   tab.click("Join Maud’s line")
-  tab.click("Skip")
   for (tape, span) in [(".ledger", 27.0), (".trail", 62.0)] {
     minute = tab.bounding_box(css(".desk-0 {tape}")).width / span
     for (block, minutes) in [

@@ -66,3 +66,8 @@
 .stopwatch strong { font: 700 1.6rem/1.1 var(--font-heading); font-variant-numeric: tabular-nums; }
 .stopwatch.arrived { background: #e6d5b0; color: var(--ink); }
 .stopwatch.first { background: var(--win); color: #fff; }
+
+.nameplate { display: flex; flex-wrap: wrap; align-items: center; justify-content: space-between; gap: 0 0.5rem; }
+.lure { padding: 0.1rem 0.6rem; border-radius: 1rem; background: var(--livery); color: #fff; font-size: 0.8rem; font-weight: 700; }
+.sum { display: grid; margin: 0; font-size: 0.95rem; }
+.sum i { display: inline-block; width: 0.7em; height: 0.7em; margin-right: 0.4em; border-radius: 3px; }
