@@ -1,6 +1,8 @@
-// A hall that has been worked out by hand, for the other tests to share.
+// A hall and a diary that have been worked out by hand, for the other tests to share.
 import ./clerk { Clerk }
+import ./diary { Entry }
 import ./hall { Hall, Line }
+import ./lure { Lure }
 
 pub fn sample_lines() -> List<Line> {
   [
@@ -37,4 +39,15 @@ pub fn sample_lines() -> List<Line> {
 
 pub fn sample_hall() -> Hall {
   Hall.checked(sample_lines()) else panic("the sample is fair")
+}
+
+// Each pick is a lure's position in `Lure.all`. The winners are 0, 0, 1, 1, 2, 2, 3, 3, and each
+// wrong pick loses ten minutes.
+pub fn term_of(picks: [Int]) -> List<Entry> {
+  List.filled_by(picks.size, day => Entry {
+    followed: Lure.all[picks[day]],
+    winner: Lure.all[day / 2],
+    waited: if picks[day] == day / 2 { 30 } else { 40 },
+    best: 30,
+  })
 }

@@ -1,0 +1,47 @@
+import ./dealer { deal }
+import ./hall { Line }
+import ./samples { term_of }
+
+// Plays a term as someone who always takes the line that scores lowest.
+fn play_by(seed: Int, score: fn(Line) -> Int) -> List<Entry> {
+  List.filled_by(8, afternoon => {
+    dealt = deal(seed, afternoon)
+    Entry(dealt, dealt.lines.find_min_by(score) else panic("a hall has lines"))
+  })
+}
+
+test "a player with one habit is told of that habit" {
+  seed = each(0..20)
+  expect verdict(play_by(seed, line => line.waiting.size)) == :leaning([:fewest_heads], true)
+  expect verdict(play_by(seed, line => line.scrolls())) == :leaning([:fewest_scrolls], true)
+  expect verdict(play_by(seed, line => -line.moved_at())) == :leaning([:moved_last], true)
+}
+
+// Works out a wait from only what the page shows: the ledger, and the scrolls in the line.
+fn deduce_wait(line: Line) -> Int {
+  ledger = line.heard.map(scrolls => (Int(scrolls), line.clerk.minutes_for(scrolls))).sorted()
+  (few, short) = ledger[0]
+  (many, long) = ledger[ledger.size - 1]
+  per_scroll = (long - short) / (many - few)
+  line.waiting.sum(scrolls => short + (scrolls - few) * per_scroll)
+}
+
+test "a player who does the sums from the preview never loses" (seed: Int) {
+  entries = play_by(seed, deduce_wait)
+  expect count_right(entries) == 8 and minutes_lost(entries) == 0
+  expect verdict(entries) == :sharp
+}
+
+test "reliance sets the picks beside the wins" {
+  entries = term_of([0, 1, 0, 0, 2, 2, 0, 3])
+  expect reliance_on(:fewest_heads, entries) == Reliance { followed: 4, won: 2, minutes_lost: 30 }
+  expect reliance_on(:fewest_scrolls, entries) == Reliance { followed: 1, won: 2, minutes_lost: 10 }
+  expect verdict(entries) == :leaning([:fewest_heads], false)
+}
+
+expect verdict([]) == :too_early
+expect verdict(term_of([0, 0, 0, 0, 0, 0, 0])) == :too_early
+expect verdict(term_of([0, 0, 0, 0, 0, 2, 3, 3])) == :leaning([:fewest_heads], true)
+expect verdict(term_of([1, 1, 1, 1, 2, 2, 2, 2])) == :leaning([:fewest_scrolls, :moved_last], false)
+expect verdict(term_of([0, 1, 0, 1, 2, 2, 3, 3])) == :sharp
+expect verdict(term_of([0, 1, 2, 1, 0, 2, 3, 3])) == :scattered
