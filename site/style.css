@@ -3,6 +3,7 @@
 @import "./styles/hall.css";
 @import "./styles/scene.css";
 @import "./styles/tape.css";
+@import "./styles/report.css";
 
 @palette { color: #f2b52e; gray: warm }
 

@@ -1,8 +1,35 @@
+import widgets/dialog
+import widgets/tabs
+import ./dealer { afternoons_per_term }
+import ./game { Screen }
 import ./lanes { Lanes }
+import ./report { Report }
 
 view Page() {
+  live term_end = (game.date.number / afternoons_per_term + 1) * afternoons_per_term
+
   <div class="palace dark">
-    <header class="masthead"><h1>"Pick the Quicker Line"</h1></header>
-    <main><Lanes/></main>
+    <header class="masthead">
+      <h1>"Pick the Quicker Line"</h1>
+      <span>"Afternoon {game.date.number + 1} of {@term_end}"</span>
+      <tabs.Tabs
+        id="screens"
+        aria-label="Screens"
+        items={Screen.all}
+        selected={game.screen}
+        on.select={game.show(value)}
+      >
+        view label(screen) { {screen.label} }
+      </tabs.Tabs>
+    </header>
+    <main>
+      <tabs.Panel id="screens">
+        match game.screen {
+          :hall => <Lanes/>
+          :report => <Report/>
+        }
+      </tabs.Panel>
+    </main>
+    <dialog.ConfirmDialog/>
   </div>
 }

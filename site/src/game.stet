@@ -8,9 +8,17 @@ import ./hall { Desk }
 const preview_minute = 520ms
 const whole_race = 7s
 
+pub table Screen | label: Str {
+  hall           | "Hall"
+  report         | "Report"
+}
+
+pub var screen = Screen.hall
+
 var blank_diary = new_diary()
 live saved = storage.slot("diary", @blank_diary, on.outside_change: follow_other_tab())
 
+pub live entries = @saved.value.entries
 pub var date = @saved.value.next_date()
 pub var today = afternoon_on(@date)
 
@@ -22,7 +30,7 @@ pub live minute_length = if @today.chosen() is none {
 }
 
 task run_clock {
-  run while @today.is_running()
+  run while @today.is_running() and @screen == :hall
   restart on @minute_length
 
   loop {
@@ -49,6 +57,19 @@ pub fn skip_race() { @today.skip_race() }
 pub fn begin_next_afternoon() {
   turn_to_next_date()
   watch()
+}
+
+pub fn show(wanted: Screen) { @screen = wanted }
+
+pub fn return_to_hall() {
+  if @today.phase is :settled(_) { turn_to_next_date() }
+  show(:hall)
+}
+
+pub fn start_over() {
+  @saved.set(new_diary())
+  turn_to_next_date()
+  show(:hall)
 }
 
 // An afternoon that has been played or erased in another tab can't be played here.

@@ -1,6 +1,7 @@
 // The announcement above the hall, which says what's happening and what to do next.
 import icons { Icon }
 import ./cast { clerk_name }
+import ./dealer { afternoons_per_term }
 import ./diary { Entry }
 import ./game
 import ./hall { Desk }
@@ -64,14 +65,15 @@ view Actions() {
     // Both buttons keep their places, so a double click on Skip doesn't skip the result too.
     :racing(_, _) | :settled(_) => {
       is_racing = game.today.is_running()
+      ends_term = (game.date.number + 1) % afternoons_per_term == 0
       <button class="skip" disabled={not is_racing} on.click={game.skip_race()}>"Skip"</button>
       <button
         class="primary"
         disabled={is_racing}
         autofocus={not is_racing}
-        on.click={game.begin_next_afternoon()}
+        on.click={if ends_term { game.show(:report) } else { game.begin_next_afternoon() }}
       >
-        "Next afternoon"
+        if ends_term { "Read your report" } else { "Next afternoon" }
       </button>
     }
   }

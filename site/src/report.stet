@@ -1,0 +1,108 @@
+// The report on the player's habits.
+import widgets/dialog
+import ./dealer { afternoons_per_term }
+import ./game
+import ./habits
+import ./lure { Lure }
+
+table Portrait | heading: Str        | title: Str              | advice: Str {
+  heads        | "Head count"        | "Counter of Heads"      | "A short line can hide a lot of reading."
+  scrolls      | "Scroll count"      | "Weigher of Scrolls"    | "Even one scroll costs a whole greeting."
+  motion       | "Latest movement"   | "Chaser of Motion"      | "One step forward says little about the next."
+  horse        | "None of the three" | "Backer of Dark Horses" | "The obvious line isn’t always a trap."
+}
+
+table portrait(followed: Lure) -> Portrait {
+  :fewest_heads   => :heads
+  :fewest_scrolls => :scrolls
+  :moved_last     => :motion
+  :dark_horse     => :horse
+}
+
+pub view Report() {
+  <article class="report light">
+    <Verdict/>
+    if not game.entries.is_empty() {
+      <dl class="stats">
+        <div>
+          <dt>"Quickest line picked"</dt>
+          <dd>"{habits.count_right(game.entries)} of {game.entries.size}"</dd>
+        </div>
+        <div><dt>"Lost to your ghosts"</dt><dd>"{habits.minutes_lost(game.entries)} min"</dd></div>
+      </dl>
+      for followed in Lure.all { <Gauge followed={followed}/> }
+    }
+    <p class="muted">
+      "Every hall has one line with the fewest heads, one with the fewest scrolls, one that moved last and a dark horse with none of those. Each wins twice in a term of eight afternoons. To follow one more often than it wins is to overweight it."
+    </p>
+    <footer class="row">
+      <button class="primary" on.click={game.return_to_hall()}>"Back to the hall"</button>
+      if not game.entries.is_empty() {
+        <button
+          on.click={
+            if await dialog.confirm(
+              "Erase all your afternoons?",
+              accept: "Erase",
+              is_destructive: true,
+            ) {
+              game.start_over()
+            }
+          }
+        >
+          "Start over"
+        </button>
+      }
+    </footer>
+  </article>
+}
+
+view Verdict() {
+  match habits.verdict(game.entries) {
+    :too_early => {
+      <h2>"The court is still watching you"</h2>
+      <p>
+        "Play {(afternoons_per_term - game.entries.size).with_noun("more afternoon", "more afternoons")} to earn your title."
+      </p>
+    }
+    :leaning(lures, is_strong) => {
+      <h2>{lures.map(one => "{portrait(one).title}").join(" and ")}</h2>
+      strength = if is_strong { "clearly" } else { "may" }
+      for one in lures {
+        <p>"You {strength} overweight {one.line}. {portrait(one).advice}"</p>
+      }
+    }
+    :sharp => {
+      <h2>"Reader of Clerks"</h2>
+      <p>"You’re hard to fool, and no shortcut has a hold on you."</p>
+    }
+    :scattered => {
+      <h2>"Wanderer of the Hall"</h2>
+      <p>
+        "Your misses follow no one habit. Weigh heads for a chatty clerk, and scrolls for a slow reader."
+      </p>
+    }
+  }
+}
+
+view Gauge(followed: Lure) {
+  live reliance = habits.reliance_on(followed, game.entries)
+
+  <section class="gauge" class.over={@reliance.excess() > 0}>
+    <header>
+      <h3>{portrait(followed).heading}</h3>
+      <span class="cost">"Cost you {@reliance.minutes_lost} min"</span>
+    </header>
+    <Bar class="followed" label="You followed it" count={@reliance.followed}/>
+    <Bar label="It was quickest" count={@reliance.won}/>
+  </section>
+}
+
+view Bar(label: Str, count: Int, ...p) {
+  <p ...>
+    <span>{label}</span>
+    <svg viewBox="0 0 {game.entries.size} 1" preserveAspectRatio="none" aria-hidden="true">
+      <rect width={count} height="1"/>
+    </svg>
+    <b>"{count} of {game.entries.size}"</b>
+  </p>
+}
