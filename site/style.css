@@ -4,6 +4,7 @@
 @import "./styles/scene.css";
 @import "./styles/tape.css";
 @import "./styles/report.css";
+@import "./styles/narrow.css";
 
 @palette { color: #f2b52e; gray: warm }
 
