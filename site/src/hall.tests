@@ -47,3 +47,22 @@ test "twin clerks, twin lures and a missing line are refused" {
   expect not is_fair_after(lines => lines[0].lure = :dark_horse)
   expect not is_fair_after(lines => lines.truncate(3))
 }
+
+test "two lines that swap their labels are refused" {
+  (a, b) = (each(0..4), each(0..4))
+  is_fair = is_fair_after(lines => {
+    lines[a].lure = sample_lines()[b].lure
+    lines[b].lure = sample_lines()[a].lure
+  })
+
+  expect is_fair == (a == b)
+}
+
+test "lines that tie share a place" {
+  var lines = sample_lines()
+  lines[3].waiting = [3, 3, 3, 3, 4]
+  lines[2].waiting = [1, 1, 1, 1, 2, 4]
+  hall = Hall.checked(lines) else panic("only the quickest line needs a margin")
+  expect hall.lines.map(line => line.wait()) == [48, 30, 52, 52]
+  expect List.filled_by(4, desk => hall.place(desk)) == [2, 1, 3, 3]
+}
