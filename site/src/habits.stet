@@ -7,6 +7,18 @@ import ./lure { Lure }
 // which it was the quickest, whoever took it.
 pub data Reliance { followed: Int, won: Int, minutes_lost: Int }
 
+// How many more times a lure was followed than it won. The claims are written with this, and the
+// code never calls it.
+spec fn overweight(lure: Lure, entries: [Entry]) -> Int {
+  entries.count(entry => entry.followed == lure) - entries.count(entry => entry.winner == lure)
+}
+
+// A habit is an excess of at least √(n/2) in n afternoons.
+spec fn is_habit(lure: Lure, entries: [Entry]) -> Bool {
+  excess = overweight(lure, entries)
+  excess > 0 and excess * excess * 2 >= entries.size
+}
+
 pub fn reliance_on(lure: Lure, entries: [Entry]) -> Reliance {
   Reliance {
     followed: entries.count(entry => entry.followed == lure),
@@ -32,9 +44,32 @@ pub type Verdict = too_early | leaning(lures: List<Lure>, is_strong: Bool) | sha
 pub fn verdict(entries: [Entry]) -> Verdict {
   claim (result == :too_early) == (entries.size < 8)
 
+  // A habit is always named, and nothing less than one is.
+  claim (result is :leaning(_, _))
+    == (entries.size >= 8 and any lure: Lure { is_habit(lure, entries) })
+
+  // The lures that are named are the most overweighted ones, with all that tie.
+  claim if result is :leaning(lures, _) {
+    every lure: Lure {
+      lures.has(lure)
+        == every other: Lure { overweight(other, entries) <= overweight(lure, entries) }
+    }
+  }
+
+  // A habit is strong from an excess of √n.
+  claim if result is :leaning(lures, is_strong) {
+    every lure in lures {
+      is_strong == (overweight(lure, entries) * overweight(lure, entries) >= entries.size)
+    }
+  }
+
+  spec right = entries.count(entry => entry.followed == entry.winner)
+  claim if result == :sharp { right * 100 >= entries.size * 75 }
+  claim if result == :scattered { right * 100 < entries.size * 75 }
+
   // Nobody is accused of a habit on the strength of one slip.
   claim if result is :leaning(lures, _) {
-    every lure in lures { reliance_on(lure, entries).excess() >= 2 }
+    not lures.is_empty() and every lure in lures { overweight(lure, entries) >= 2 }
   }
 
   if entries.size < afternoons_per_term { return :too_early }
@@ -57,6 +92,7 @@ pub proof fn the_report_adds_up(entries: [Entry]) {
   spec moved = reliance_on(:moved_last, entries)
   spec horse = reliance_on(:dark_horse, entries)
   claim heads.followed + scrolls.followed + moved.followed + horse.followed == entries.size
+  claim heads.won + scrolls.won + moved.won + horse.won == entries.size
   claim heads.minutes_lost + scrolls.minutes_lost + moved.minutes_lost + horse.minutes_lost
     == minutes_lost(entries)
 
@@ -67,8 +103,29 @@ pub proof fn the_report_adds_up(entries: [Entry]) {
 pub proof fn no_blame_without_a_mistake(lure: Lure, entries: [Entry]) {
   require every entry in entries { entry.followed != lure or entry.is_right() }
   claim reliance_on(lure, entries).excess() <= 0
+  claim if verdict(entries) returns told {
+    if told is :leaning(lures, _) { not lures.has(lure) }
+  }
 
   if entries.size > 0 {
     no_blame_without_a_mistake(lure, entries[..entries.size - 1])
+  }
+}
+
+// However long the diary, a player who has never missed is praised.
+pub proof fn a_perfect_player_is_sharp(entries: [Entry]) {
+  require entries.size >= 8
+  require every entry in entries { entry.followed == entry.winner }
+  claim if verdict(entries) returns told { told == :sharp }
+}
+
+// A player who always takes one kind of line, which wins no more than half of the time, is plainly
+// told of that habit and of no other.
+pub proof fn a_plain_habit_is_named(habit: Lure, entries: [Entry]) {
+  require entries.size >= 8
+  require every entry in entries { entry.followed == habit }
+  require entries.count(entry => entry.winner == habit) * 2 <= entries.size
+  claim if verdict(entries) returns told {
+    told is :leaning(lures, true) and every lure: Lure { lures.has(lure) == (lure == habit) }
   }
 }

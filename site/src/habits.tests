@@ -2,9 +2,9 @@ import ./dealer { deal }
 import ./hall { Line }
 import ./samples { term_of }
 
-// Plays a term as someone who always takes the line that scores lowest.
-fn play_by(seed: Int, score: fn(Line) -> Int) -> List<Entry> {
-  List.filled_by(8, afternoon => {
+// Plays as someone who always takes the line that scores lowest.
+fn play_by(seed: Int, score: fn(Line) -> Int, afternoons: Size = 8) -> List<Entry> {
+  List.filled_by(afternoons, afternoon => {
     dealt = deal(seed, afternoon)
     Entry(dealt, dealt.lines.find_min_by(score) else panic("a hall has lines"))
   })
@@ -15,6 +15,13 @@ test "a player with one habit is told of that habit" {
   expect verdict(play_by(seed, line => line.waiting.size)) == :leaning([:fewest_heads], true)
   expect verdict(play_by(seed, line => line.scrolls())) == :leaning([:fewest_scrolls], true)
   expect verdict(play_by(seed, line => -line.moved_at())) == :leaning([:moved_last], true)
+}
+
+test "a habit is still named in the middle of later terms" {
+  entries = play_by(each(0..3), line => -line.moved_at(), afternoons: 30)
+  for played in 8..=30 {
+    expect verdict(entries[..played]) == :leaning([:moved_last], true)
+  }
 }
 
 // Works out a wait from only what the page shows: the ledger, and the scrolls in the line.
@@ -45,3 +52,42 @@ expect verdict(term_of([0, 0, 0, 0, 0, 2, 3, 3])) == :leaning([:fewest_heads], t
 expect verdict(term_of([1, 1, 1, 1, 2, 2, 2, 2])) == :leaning([:fewest_scrolls, :moved_last], false)
 expect verdict(term_of([0, 1, 0, 1, 2, 2, 3, 3])) == :sharp
 expect verdict(term_of([0, 1, 2, 1, 0, 2, 3, 3])) == :scattered
+
+// Every pick is right, except that `slips` of them chase movement when the dark horse wins.
+fn verdict_after(afternoons: Size, slips: Size) -> Verdict {
+  verdict(List.filled_by(afternoons, day => if day < slips {
+    Entry { followed: :moved_last, winner: :dark_horse, waited: 40, best: 30 }
+  } else {
+    Entry { followed: :fewest_heads, winner: :fewest_heads, waited: 30, best: 30 }
+  }))
+}
+
+// A longer diary needs more slips to show a habit. These are on both sides of each threshold.
+test verdict_after {
+  8, 1    => :sharp
+  8, 2    => :leaning([:moved_last], false)
+  9, 2    => :sharp
+  9, 3    => :leaning([:moved_last], true)
+  10, 3   => :leaning([:moved_last], false)
+  16, 4   => :leaning([:moved_last], true)
+  17, 4   => :leaning([:moved_last], false)
+  18, 3   => :leaning([:moved_last], false)
+  19, 3   => :sharp
+  800, 19 => :sharp
+  800, 20 => :leaning([:moved_last], false)
+  800, 28 => :leaning([:moved_last], false)
+  800, 29 => :leaning([:moved_last], true)
+}
+
+test "of two habits, only the stronger is named" {
+  // Scrolls are followed 8 times and movement 7, and each wins 4 times.
+  entries = term_of([1, 1, 1, 1, 2, 2, 2, 2]) + term_of([1, 1, 1, 1, 2, 2, 2, 3])
+  expect verdict(entries) == :leaning([:fewest_scrolls], true)
+}
+
+test "over two terms, twelve right picks are sharp and eleven aren't" {
+  two_misses = term_of([0, 1, 0, 1, 2, 2, 3, 3])
+  three_misses = term_of([0, 1, 2, 1, 0, 2, 3, 3])
+  expect verdict(two_misses + two_misses) == :sharp
+  expect verdict(two_misses + three_misses) == :scattered
+}
