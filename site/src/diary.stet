@@ -4,13 +4,21 @@ import ./hall { Desk, Hall }
 import ./lure { Lure }
 
 // `best` is the wait in the quickest line.
-pub data Entry { followed: Lure, winner: Lure, waited: u16, best: u16 } where best <= waited
+pub type Entry {
+  pub readonly followed: Lure,
+  pub readonly winner: Lure,
+  pub readonly waited: u16,
+  pub readonly best: u16,
+} where best <= waited
+  // A right pick loses no time, and a wrong one loses some. This is checked as a diary is read too.
+  claim (@followed == @winner) == (@waited == @best)
 
 pub Entry is Json
 
 pub fn Entry.new(hall: Hall, chosen: Desk) -> Entry {
   claim result.followed == hall.lines[chosen].lure and result.waited == hall.lines[chosen].wait()
   claim result.winner == hall.lines[hall.quickest].lure
+  claim result.best == hall.lines[hall.quickest].wait()
 
   // Nobody is marked wrong unless some line really was quicker, and by enough to notice.
   claim result.is_right() == (every line in hall.lines { result.waited <= line.wait() })
@@ -23,7 +31,12 @@ pub fn Entry.new(hall: Hall, chosen: Desk) -> Entry {
 
 pub fn Entry.is_right(self) -> Bool { @followed == @winner }
 
-pub fn Entry.minutes_lost(self) -> Int { @waited - @best }
+pub fn Entry.minutes_lost(self) -> Int {
+  claim result >= 0 and result + @best == @waited
+  claim (result == 0) == @is_right()
+
+  @waited - @best
+}
 
 // The seed deals all of a diary's halls, and there's an entry for each afternoon that's been
 // played.

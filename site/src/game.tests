@@ -1,5 +1,6 @@
-import test_tabs { open_tab, wait }
+import test_tabs { css, open_tab, wait }
 import ./playing { open_at_tea, open_game }
+import ./samples { entry_json }
 
 with test_tabs
 
@@ -46,4 +47,26 @@ test "a diary that can't be read gives way to a new one" {
   tab.store(:local, "diary", `{"seed":1,"entries":[{"followed":"luck"}]}`)
   tab.reload()
   expect tab.is_visible("Osric") and tab.is_visible("Start watching")
+}
+
+test "a diary with a right pick that lost time is set aside, and isn't reported" {
+  tab = open_tab("/")
+  sound = `{"seed":1,"entries":[` + entry_json(:moved_last, :moved_last, 30) + "]}"
+  tab.store(:local, "diary", sound)
+  tab.reload()
+  tab.click("Report")
+  expect tab.texts(css(".stats dd")) == ["1 of 1", "0 min"]
+
+  damaged = `{"seed":1,"entries":[` + entry_json(:moved_last, :moved_last, 50) + "]}"
+  tab.store(:local, "diary", damaged)
+  tab.reload()
+  tab.click("Report")
+  expect tab.count(css(".stats dd")) == 0
+  expect tab.is_visible("Play 8 more afternoons to earn your title.")
+
+  tab.click("Back to the hall")
+  tab.click("Start watching")
+  wait(16s)
+  tab.click("Join Maud’s line")
+  expect tab.stored(:local, "diary.unread") == damaged
 }

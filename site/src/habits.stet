@@ -99,6 +99,15 @@ pub proof fn the_report_adds_up(entries: [Entry]) {
   if entries.size > 0 { the_report_adds_up(entries[..entries.size - 1]) }
 }
 
+// The report's two headline figures never contradict each other.
+pub proof fn only_a_miss_loses_time(entries: [Entry]) {
+  claim count_right(entries) <= entries.size
+  claim minutes_lost(entries) >= entries.size - count_right(entries)
+  claim if count_right(entries) == entries.size { minutes_lost(entries) == 0 }
+
+  if entries.size > 0 { only_a_miss_loses_time(entries[..entries.size - 1]) }
+}
+
 // A lure that has never led the player astray is never called overweighted.
 pub proof fn no_blame_without_a_mistake(lure: Lure, entries: [Entry]) {
   require every entry in entries { entry.followed != lure or entry.is_right() }

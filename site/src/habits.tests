@@ -1,6 +1,6 @@
 import ./dealer { deal }
 import ./hall { Line }
-import ./samples { term_of }
+import ./samples { saved_entry, term_of }
 
 // Plays as someone who always takes the line that scores lowest.
 fn play_by(seed: Int, score: fn(Line) -> Int, afternoons: Size = 8) -> List<Entry> {
@@ -56,9 +56,9 @@ expect verdict(term_of([0, 1, 2, 1, 0, 2, 3, 3])) == :scattered
 // Every pick is right, except that `slips` of them chase movement when the dark horse wins.
 fn verdict_after(afternoons: Size, slips: Size) -> Verdict {
   verdict(List.filled_by(afternoons, day => if day < slips {
-    Entry { followed: :moved_last, winner: :dark_horse, waited: 40, best: 30 }
+    saved_entry(:moved_last, :dark_horse)
   } else {
-    Entry { followed: :fewest_heads, winner: :fewest_heads, waited: 30, best: 30 }
+    saved_entry(:fewest_heads, :fewest_heads)
   }))
 }
 

@@ -1,4 +1,5 @@
 // A hall and a diary that have been worked out by hand, for the other tests to share.
+import json
 import ./clerk { Clerk }
 import ./diary { Entry }
 import ./hall { Hall, Line }
@@ -41,13 +42,17 @@ pub fn sample_hall() -> Hall {
   Hall.checked(sample_lines()) else panic("the sample is fair")
 }
 
-// Each pick is a lure's position in `Lure.all`. The winners are 0, 0, 1, 1, 2, 2, 3, 3, and each
-// wrong pick loses ten minutes.
+// An entry as an earlier visit saved it. The best wait is 30 minutes, and a wrong pick loses ten.
+pub fn saved_entry(followed: Lure, winner: Lure) -> Entry {
+  waited = if followed == winner { 30 } else { 40 }
+  json.try_decode<Entry>(entry_json(followed, winner, waited)) else panic("the entry is sound")
+}
+
+pub fn entry_json(followed: Lure, winner: Lure, waited: Int) -> Text {
+  json.fill(`{"followed":?,"winner":?,"waited":?,"best":30}`, followed.name, winner.name, waited)
+}
+
+// Each pick is a lure's position in `Lure.all`. The winners are 0, 0, 1, 1, 2, 2, 3, 3.
 pub fn term_of(picks: [Int]) -> List<Entry> {
-  List.filled_by(picks.size, day => Entry {
-    followed: Lure.all[picks[day]],
-    winner: Lure.all[day / 2],
-    waited: if picks[day] == day / 2 { 30 } else { 40 },
-    best: 30,
-  })
+  List.filled_by(picks.size, day => saved_entry(Lure.all[picks[day]], Lure.all[day / 2]))
 }
