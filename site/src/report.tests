@@ -1,8 +1,20 @@
-import test_tabs { css, wait }
+import test_tabs { BrowserTab, css, wait }
+import ./diary { Entry }
 import ./playing { open_at_tea, open_game }
 import ./samples { term_of }
 
 with test_tabs
+
+fn open_report(entries: List<Entry>) -> BrowserTab {
+  tab = open_game(entries: entries)
+  tab.click("Report")
+  tab
+}
+
+// The title, and each sentence under it.
+fn verdict_shown(entries: List<Entry>) -> List<Text> {
+  open_report(entries).texts(css(".report > h2, .report > p:not(.muted)"))
+}
 
 test "the eighth afternoon leads to a report of all eight" {
   tab = open_at_tea(entries: term_of([0, 1, 0, 0, 2, 2, 0]))
@@ -40,4 +52,85 @@ test "starting over asks first" {
   tab.click("Start over")
   tab.click("Erase")
   expect tab.is_visible("Afternoon 1 of 8") and tab.is_visible("Start watching")
+}
+
+test "each habit gets its own title, advice and gauge" {
+  (habit, title, heading, sentence) = each(
+    (
+      0,
+      "Counter of Heads",
+      "Head count",
+      "the line with the fewest heads. A short line can hide a lot of reading.",
+    ),
+    (
+      1,
+      "Weigher of Scrolls",
+      "Scroll count",
+      "the line with the fewest scrolls. Even one scroll costs a whole greeting.",
+    ),
+    (
+      2,
+      "Chaser of Motion",
+      "Latest movement",
+      "the line that moved last. One step forward says little about the next.",
+    ),
+    (
+      3,
+      "Backer of Dark Horses",
+      "None of the three",
+      "the line with nothing obvious in its favor. The obvious line isn’t always a trap.",
+    ),
+  )
+  entries = term_of(List.filled(8, habit))
+  expect verdict_shown(entries) == [title, "You clearly overweight {sentence}"]
+  expect open_report(entries).texts(css(".over h3")) == [heading]
+}
+
+test "two slips are a maybe, and three are clear" {
+  advice = "overweight the line that moved last. One step forward says little about the next."
+  expect verdict_shown(term_of([2, 2, 1, 1, 2, 2, 3, 3]))
+    == ["Chaser of Motion", "You may {advice}"]
+  expect verdict_shown(term_of([2, 2, 2, 1, 2, 2, 3, 3]))
+    == ["Chaser of Motion", "You clearly {advice}"]
+}
+
+test "habits that tie are both named" {
+  expect verdict_shown(term_of([1, 1, 1, 1, 2, 2, 2, 2])) == [
+    "Weigher of Scrolls and Chaser of Motion",
+    "You may overweight the line with the fewest scrolls. Even one scroll costs a whole greeting.",
+    "You may overweight the line that moved last. One step forward says little about the next.",
+  ]
+}
+
+test "a player with no habit is a reader or a wanderer, by how often they were right" {
+  expect verdict_shown(term_of([0, 1, 0, 1, 2, 2, 3, 3]))
+    == ["Reader of Clerks", "You’re hard to fool, and no shortcut has a hold on you."]
+  expect verdict_shown(term_of([0, 1, 2, 1, 0, 2, 3, 3])) == [
+    "Wanderer of the Hall",
+    "Your misses follow no one habit. Weigh heads for a chatty clerk, and scrolls for a slow reader.",
+  ]
+}
+
+test "seven afternoons earn no title" {
+  expect verdict_shown(term_of([0, 0, 0, 0, 0, 0, 0]))
+    == ["The court is still watching you", "Play 1 more afternoon to earn your title."]
+}
+
+test "the report covers every term, and each gauge has its own figures" {
+  // Movement is overweighted in the first term, and heads in the second and over all.
+  tab = open_report(term_of([2, 2, 1, 1, 2, 2, 3, 1]) + term_of([0, 0, 0, 0, 0, 0, 0]))
+  expect tab.texts(css(".report h2")) == ["Counter of Heads"]
+  expect tab.texts(css(".stats dt, .stats dd"))
+    == ["Quickest line picked", "7 of 15", "Lost to your ghosts", "80 min"]
+  expect tab.texts(css(".gauge h3, .cost")) == [
+    "Head count", "Cost you 50 min",
+    "Scroll count", "Cost you 10 min",
+    "Latest movement", "Cost you 20 min",
+    "None of the three", "Cost you 0 min",
+  ]
+  expect tab.texts(css(".followed b")) == ["7 of 15", "3 of 15", "4 of 15", "1 of 15"]
+  expect tab.texts(css(".gauge p:last-child b")) == ["4 of 15", "4 of 15", "4 of 15", "3 of 15"]
+  expect tab.texts(css(".over h3")) == ["Head count"]
+  expect tab.texts(css(".over p span")) == ["You followed it", "It was quickest"]
+  expect tab.attribute(css(".over .followed svg"), "viewBox") == "0 0 15 1"
 }
