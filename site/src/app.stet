@@ -5,6 +5,10 @@ import ./game { Screen }
 import ./lanes { Lanes }
 import ./report { Report }
 
+// No handler erases the diary without asking, and nothing else writes to it but a pick.
+claim before game.start_over() { dialog.confirm returned true }
+claim never uses Storage.set except [game.start_over, game.join]
+
 view Page() {
   live term_end = (game.date.number / afternoons_per_term + 1) * afternoons_per_term
 

@@ -1,6 +1,8 @@
-import test_tabs { css, open_tab, wait }
+import json
+import random
+import test_tabs { BrowserTab, css, open_tab, wait }
 import ./playing { open_at_tea, open_game }
-import ./samples { entry_json }
+import ./samples { entry_json, term_of }
 
 with test_tabs
 
@@ -69,4 +71,123 @@ test "a diary with a right pick that lost time is set aside, and isn't reported"
   wait(16s)
   tab.click("Join Maud’s line")
   expect tab.stored(:local, "diary.unread") == damaged
+}
+
+fn saved_diary(tab: BrowserTab) -> Diary {
+  json.try_decode<Diary>(tab.stored(:local, "diary") else "") else panic("a diary is saved")
+}
+
+fn erase_in(tab: BrowserTab) {
+  tab.click("Report")
+  tab.click("Start over")
+  tab.click("Erase")
+}
+
+fn queues(tab: BrowserTab) -> List<Text> { tab.texts(css(".scroll-count")) }
+
+test "starting over in one tab ends the other's afternoon, however far it has got" {
+  presses = each(0..3)
+  first = open_at_tea(entries: term_of([0]))
+  for button in ["Join Bertram’s line", "Skip"][..presses] { first.click(button) }
+  expect first.count(css(".stopwatch")) == [0, 4, 4][presses]
+  expect first.count(css(".sum")) == [0, 0, 4][presses]
+
+  second = open_tab("/")
+  erase_in(second)
+  wait(100ms)
+  expect first.is_visible("Afternoon 1 of 8") and first.is_visible("Start watching")
+  expect queues(first) == queues(second)
+
+  // The erased afternoon's clock has stopped, and the next pick goes in the new diary.
+  wait(1m)
+  first.click("Start watching")
+  wait(16s)
+  first.click("Join Osric’s line")
+  expect saved_diary(second).seed != 1 and saved_diary(second).entries.size == 1
+}
+
+test "a result stays on show while another tab plays on" {
+  first = open_at_tea()
+  first.click("Join Maud’s line")
+  first.click("Skip")
+  second = open_tab("/")
+  second.click("Start watching")
+  wait(16s)
+  second.click("Join Bertram’s line")
+  wait(100ms)
+  expect first.is_visible("You picked the quickest line!") and first.is_visible("Afternoon 1 of 8")
+  first.click("Next afternoon")
+  expect first.is_visible("Afternoon 3 of 8")
+}
+
+test "a tab that missed another's save can't change it" {
+  // The other tab has either played this afternoon or started over.
+  newer = each(Diary { seed: 1, entries: term_of([3]) }, Diary { seed: 2 })
+  tab = open_at_tea()
+  tab.store(:local, "diary", json.encode(newer), is_heard: false)
+  tab.click("Join Maud’s line")
+  wait(100ms)
+  expect saved_diary(tab) == newer
+}
+
+test "two tabs that open before anything is saved end up with one diary" {
+  (first, second) = (open_tab("/"), open_tab("/"))
+  first.click("Start watching")
+  second.click("Start watching")
+  wait(16s)
+  first.click("Join Osric’s line")
+  wait(100ms)
+  expect second.is_visible("Afternoon 2 of 8")
+  first.reload()
+  expect queues(first) == queues(second)
+}
+
+type Move = pick | skip | start_over | reload
+
+// Picks are the likeliest, since the other moves only matter after one.
+const moves: List<Move> = [:pick, :pick, :pick, :skip, :start_over, :reload]
+
+test "two tabs keep one diary, whatever is done in each" {
+  set_time_limit(120s)
+  var rng = random.new(each(0..10))
+  tabs = [open_game(), open_tab("/")]
+  var expected = Diary { seed: 1 }
+
+  // A tab shows the afternoon that it last played, if it has one here, and otherwise the next.
+  var played: List<Int?> = [none, none]
+
+  // With fewer than eight moves, no pick ends a term.
+  for _ in 0..7 {
+    seat = rng.below(2)
+    tab = tabs[seat]
+    match moves[rng.below(moves.size)] {
+      :pick => {
+        desk = Desk(rng.below(4))
+        wait(8s)
+        tab.click(if played[seat] is none { "Start watching" } else { "Next afternoon" })
+        wait(16s)
+        tab.click(css(".desk-{desk} .join"))
+        played[seat] = expected.entries.size
+        expected.entries.push(Entry(dealer.deal(expected.seed, expected.entries.size), desk))
+      }
+      :skip => if tab.is_visible("Your ghosts try the other three.") { tab.click("Skip") }
+      :start_over => if not expected.entries.is_empty() {
+        erase_in(tab)
+        expect saved_diary(tab).seed != expected.seed
+        expected = Diary { seed: saved_diary(tab).seed }
+        played = [none, none]
+      }
+      :reload => {
+        tab.reload()
+        played[seat] = none
+      }
+    }
+
+    wait(100ms)
+    expect saved_diary(tab) == expected
+    for at, each_tab in tabs {
+      expect each_tab.is_visible("Afternoon {1 + (played[at] else expected.entries.size)} of 8")
+      expect each_tab.is_visible("Start watching") == (played[at] is none)
+    }
+  }
 }
