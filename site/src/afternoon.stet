@@ -1,6 +1,6 @@
 // The course of one afternoon: watch, choose, and see the lines play out.
 import ./clerk { Progress }
-import ./hall { Desk, Hall }
+import ./hall { Desk, Hall, exact_minutes }
 
 pub type Phase =
   | closed
@@ -11,6 +11,17 @@ pub type Phase =
   | settled(chosen: Desk)
 
 pub type Afternoon { pub readonly hall: Hall, pub readonly phase: Phase }
+  // These hold for any method that's added later too. The hall stays the same, a pick is final,
+  // and the choice doesn't open before the preview's last petition has been shown.
+  claim every method { @hall == old @hall }
+  claim every method {
+    if old @chosen() is not none { @chosen() == old @chosen() }
+  }
+  claim every method {
+    if old @phase is :closed | :watching(_) and @phase is not :closed | :watching(_) {
+      @phase == :choosing and old @preview_minute() + 1 >= @hall.preview_minutes()
+    }
+  }
 
 pub fn Afternoon.new(take hall: Hall) -> Afternoon {
   claim not result.can_join() and result.chosen() is none
@@ -51,6 +62,17 @@ pub fn Afternoon.race_minute(self) -> Size {
 
 // What a desk is doing now. Its `served` counts from when the doors opened.
 pub fn Afternoon.progress(self, desk: Desk) -> Progress {
+  // Before the choice, a line has stopped for tea exactly from the minute that its sum says.
+  claim if @chosen() is none {
+    (result.served == @hall.lines[desk].heard.size)
+      == (@preview_minute() >= exact_minutes(@hall.lines[desk].clerk, @hall.lines[desk].heard))
+  }
+
+  // At tea nobody is half served, and nobody who's still waiting has been touched.
+  claim if @phase == :choosing {
+    result.served == @hall.lines[desk].heard.size and result.activity == :resting
+  }
+
   line = @hall.lines[desk]
   if @chosen() is none { return line.clerk.progress(line.heard, @preview_minute()) }
 
@@ -62,6 +84,11 @@ pub fn Afternoon.progress(self, desk: Desk) -> Progress {
 pub fn Afternoon.has_arrived(self, desk: Desk) -> Bool {
   // The race that's shown takes exactly as long as the sum says.
   claim result == (@chosen() is not none and @race_minute() >= @hall.lines[desk].wait())
+  claim if @phase is :racing(_, minute) {
+    result == (minute >= exact_minutes(@hall.lines[desk].clerk, @hall.lines[desk].waiting))
+  }
+
+  claim if @phase is :settled(_) { result }
 
   @chosen() is not none and @progress(desk).activity == :resting
 }
@@ -69,6 +96,11 @@ pub fn Afternoon.has_arrived(self, desk: Desk) -> Bool {
 // Opens the doors, or shows the preview again to a player who hasn't chosen yet.
 pub fn Afternoon.watch(edit self) {
   claim @hall == old @hall and @chosen() == old @chosen() and @can_join() == old @can_join()
+  claim if old @phase is :closed | :choosing {
+    @is_running() and @preview_minute() == 0
+  } else {
+    identical(self, old self)
+  }
 
   match @phase {
     :closed => @phase = :watching(0)
@@ -86,6 +118,25 @@ pub fn Afternoon.tick(edit self) {
     every line in @hall.lines { line.moved_at() <= old @preview_minute() }
   }
 
+  // No minute is skipped or repeated, so the choice does open, and the race does end.
+  claim if old @phase is :watching(minute) | :rewatching(minute) {
+    if minute + 1 < @hall.preview_minutes() {
+      @is_running() and @preview_minute() == minute + 1
+    } else {
+      @phase == :choosing
+    }
+  }
+
+  claim if old @phase is :racing(_, minute) {
+    if every line in @hall.lines { line.wait() <= minute } {
+      @phase is :settled(_)
+    } else {
+      @is_running() and @race_minute() == minute + 1
+    }
+  }
+
+  claim if not old @is_running() { identical(self, old self) }
+
   @phase = match @phase {
     :watching(minute) | :rewatching(minute) if minute + 1 >= @hall.preview_minutes() => :choosing
     :watching(minute) => :watching(minute + 1)
@@ -99,7 +150,7 @@ pub fn Afternoon.tick(edit self) {
 // Returns false if it's too early to choose, or if a line has been chosen already.
 pub fn Afternoon.join(edit self, desk: Desk) -> Bool {
   claim result == old @can_join() and @hall == old @hall
-  claim if result { @chosen() == desk } else { identical(self, old self) }
+  claim if result { @chosen() == desk and @race_minute() == 0 } else { identical(self, old self) }
   claim if old @chosen() is not none { not result }
 
   if not @can_join() { return false }
@@ -109,6 +160,7 @@ pub fn Afternoon.join(edit self, desk: Desk) -> Bool {
 
 pub fn Afternoon.skip_race(edit self) {
   claim @hall == old @hall and @chosen() == old @chosen() and @can_join() == old @can_join()
+  claim if old @phase is :racing(_, _) { @phase is :settled(_) } else { identical(self, old self) }
 
   if @phase is :racing(chosen, _) { @phase = :settled(chosen) }
 }

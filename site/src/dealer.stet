@@ -29,6 +29,10 @@ const staff: List<Clerk> = [
 
 // Returns the hall for an afternoon, which counts from 0. The same seed always deals the same one.
 pub fn deal(seed: Int, afternoon: Size) -> Hall {
+  claim result.lines[result.quickest].lure
+    == winners(seed, afternoon / afternoons_per_term)[afternoon % afternoons_per_term]
+  claim every line in result.lines { 3 <= line.waiting.size <= 7 }
+
   winner = winners(seed, afternoon / afternoons_per_term)[afternoon % afternoons_per_term]
   var rng = random.stream(seed, 2 * afternoon)
   hall_won_by(winner, edit rng)
@@ -37,6 +41,8 @@ pub fn deal(seed: Int, afternoon: Size) -> Hall {
 // Each lure wins equally often in a term. So none of them is worth more than a guess, and whoever
 // follows one more often than the others is overweighting it.
 fn winners(seed: Int, term: Size) -> List<Lure> {
+  claim result.size == 8 and every lure: Lure { result.count_of(lure) == 2 }
+
   var lures = Lure.all.repeat(afternoons_per_term / line_count)
   var rng = random.stream(seed, 2 * term + 1)
   rng.shuffle(edit lures)

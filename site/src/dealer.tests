@@ -7,6 +7,13 @@ test "any seed deals a hall that fits the picture, with a short preview" (
   expect 26 <= hall.preview_minutes() <= 29
 }
 
+test "the last shuffle stands out, and no line is too slow to tempt" (seed: u32, afternoon: u32) {
+  hall = deal(seed, afternoon)
+  shuffles = hall.lines.map(line => line.moved_at()).sorted()
+  expect shuffles[0] >= 20 and shuffles[3] - shuffles[2] >= 2
+  expect hall.longest_wait() <= 2 * hall.lines[hall.quickest].wait()
+}
+
 test "each lure wins twice in every term" {
   (seed, term) = (each(0..5), each(0..3))
   halls = List.filled_by(8, day => deal(seed, term * 8 + day))
@@ -25,4 +32,10 @@ test "no desk is the lucky one" {
   for desk in 0..4 {
     expect 75 <= halls.count(hall => hall.quickest == desk) <= 125
   }
+}
+
+test "no afternoon of a term gives away its winner" {
+  day = each(0..8)
+  lures = List.filled_by(400, term => winners(1, term)[day])
+  for lure in Lure.all { expect 70 <= lures.count(winner => winner == lure) <= 130 }
 }

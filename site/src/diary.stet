@@ -52,7 +52,7 @@ pub fn Diary.next_date(self) -> Date { Date { seed: @seed, number: @entries.size
 // Only the first choice of an afternoon counts, even if another tab is showing the same one.
 pub fn Diary.record(edit self, date: Date, entry: Entry) {
   claim @seed == old @seed
-  claim if date == old @next_date() {
+  claim if date.seed == @seed and date.number == old @entries.size {
     @entries == old @entries + [entry]
   } else {
     @entries == old @entries
