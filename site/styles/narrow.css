@@ -13,4 +13,7 @@
   .announcement h2 { font-size: 1.25rem; }
   .announcement p { font-size: 0.85rem; }
   .clock { width: 2.6rem; }
+
+  /* The picture shrinks to half its size here, and the counts still have to be read. */
+  .scroll-count { font-size: 24px; }
 }
