@@ -1,4 +1,4 @@
-// Steps for the page tests to share. They play the diary whose seed is 1, which begins with:
+// Steps for the page tests to share. By default they play the diary whose seed is 1, which begins:
 //
 //   Clerk    Greeting  Scroll  Heard       Waiting               Wait                   Lure
 //   Osric    6         1       3 5         2 4 5 5 5 2           6×6 + 23×1 = 59        dark horse
@@ -9,9 +9,9 @@ import json
 import test_tabs { BrowserTab, open_tab, wait }
 import ./diary { Diary, Entry }
 
-pub fn open_game(entries: List<Entry> = []) -> BrowserTab {
+pub fn open_game(entries: List<Entry> = [], seed: u32 = 1) -> BrowserTab {
   tab = open_tab("/")
-  tab.store(:local, "diary", json.encode(Diary { seed: 1, entries }))
+  tab.store(:local, "diary", json.encode(Diary { seed, entries }))
   tab.reload()
   tab
 }
