@@ -46,6 +46,13 @@ fn label_of(desk: Int, lines: [SeenLine], last_mover: Int) -> Text {
   if desk == last_mover { "Moved last" } else { "Dark horse" }
 }
 
+table in_words(label: Str) -> Str {
+  "Fewest heads"   => "the line with the fewest heads"
+  "Fewest scrolls" => "the line with the fewest scrolls"
+  "Moved last"     => "the line that moved last"
+  else             => "the line with nothing obvious in its favor"
+}
+
 // Plays an afternoon that has begun, and returns the pick's label and the minutes that it lost.
 fn play_and_check(tab: BrowserTab, chosen: Int) -> (Text, Int) {
   last_mover = watch_for_last_mover(tab)
@@ -56,6 +63,8 @@ fn play_and_check(tab: BrowserTab, chosen: Int) -> (Text, Int) {
   expect waits[1] >= waits[0] + 6 and waits[1] * 5 >= waits[0] * 6
 
   tab.click("Join {lines[chosen].name}’s line")
+  expect tab.is_visible("You join {lines[chosen].name}’s line")
+  expect tab.texts(css(".chosen h3")) == [lines[chosen].name]
   tab.click("Skip")
   expect tab.texts(css(".lure")) == labels
   expect tab.texts(css(".stopwatch strong")) == lines.map(line => "{line.wait()} min")
@@ -71,9 +80,18 @@ fn play_and_check(tab: BrowserTab, chosen: Int) -> (Text, Int) {
   }
 
   lost = lines[chosen].wait() - waits[0]
-  expect tab.is_visible(
-    if lost == 0 { "You picked the quickest line!" } else { "A ghost beat you by {lost} minutes" }
-  )
+  best = lines.find_min_by(line => line.wait()) else never
+  took = "You took {in_words(labels[chosen])}"
+  expect tab.texts(css(".announcement > *"))
+    == if lost == 0 {
+      ["You picked the quickest line!", "{took}, and today it paid off."]
+    } else {
+      [
+        "A ghost beat you by {lost} minutes",
+        "{took}. The quickest was {lines[best].name}’s, {in_words(labels[best])}.",
+      ]
+    }
+
   (labels[chosen], lost)
 }
 

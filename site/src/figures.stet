@@ -6,7 +6,7 @@ const robe_shape = "M-9 -3 Q-9 -44 5 -45 Q19 -44 21 -3 Z"
 // The number on the robe is the whole petition. `held` leaves out what the clerk has taken.
 pub view Petitioner(outfit: Outfit, scrolls: Int, held: Int) {
   <Feet/>
-  <path d={robe_shape} fill={outfit.robe}/>
+  <path class="robe" d={robe_shape} fill={outfit.robe}/>
   <Head outfit={outfit}/>
   for level in 0..held {
     <g class="scroll" transform="translate({-29 + level % 2 * 2} {-23 - level * 7})">

@@ -33,6 +33,15 @@ test "the eighth afternoon leads to a report of all eight" {
   expect tab.is_visible("Afternoon 9 of 16")
 }
 
+test "the second term ends with a report too" {
+  tab = open_at_tea(entries: term_of(List.filled(8, 0)) + term_of(List.filled(7, 0)))
+  expect tab.is_visible("Afternoon 16 of 16")
+  tab.click(css(".desk-0 .join"))
+  tab.click("Skip")
+  tab.click("Read your report")
+  expect tab.is_visible("Counter of Heads")
+}
+
 test "the clerks wait while the report is open" {
   tab = open_game()
   tab.click("Start watching")

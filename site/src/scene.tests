@@ -26,6 +26,7 @@ fn expect_whole_line_in_view(tab: BrowserTab, desk: Desk, heads: Int, last: Str,
   waiting = ".desk-{desk} .petitioner .walker:not(.gone)"
   people = tab.bounding_boxes(css("{waiting}, .desk-{desk} .{last}"))
   digits = tab.bounding_boxes(css("{waiting} .scroll-count"))
+  robes = tab.bounding_boxes(css("{waiting} .robe"))
   expect people.size == heads + 1 and digits.size == heads
   for place, person in people {
     expect encloses(room, person)
@@ -33,7 +34,7 @@ fn expect_whole_line_in_view(tab: BrowserTab, desk: Desk, heads: Int, last: Str,
   }
 
   for place, digit in digits {
-    expect digit.height >= smallest_digit
+    expect digit.height >= smallest_digit and encloses(robes[place], digit)
     for other, person in people { expect digit.overlaps(person) == (other == place) }
   }
 }

@@ -1,4 +1,4 @@
-import test_tabs { css, wait }
+import test_tabs { becomes_true, css, wait }
 import ./playing { open_at_tea, open_game }
 
 with test_tabs
@@ -36,4 +36,15 @@ test "a tape hides the minutes that haven't passed" {
   wait(4900ms)
   expect tab.is_visible("Tea in 18 min")
   expect (tab.attribute(css(".desk-0 .ledger"), "style") else "").contains("66.67%")
+}
+
+test "a trail keeps pace with the race" {
+  tab = open_at_tea()
+  tab.click("Join Maud’s line")
+  expect tab.count(css(".trail .took")) == 0
+
+  // Maud's line clears at minute 37, just as Tancred finishes a third petition.
+  expect becomes_true(8s, () => tab.is_visible("You · 1st"))
+  expect tab.texts(css(".desk-2 .trail .took"))
+    == ["5 scrolls took 11 min", "6 scrolls took 13 min", "6 scrolls took 13 min"]
 }
