@@ -121,6 +121,17 @@ pub proof fn no_blame_without_a_mistake(lure: Lure, entries: [Entry]) {
   }
 }
 
+// A lure has to mislead the player at least twice to be named.
+pub proof fn no_blame_for_one_slip(lure: Lure, entries: [Entry]) {
+  require entries.count(entry => entry.followed == lure and entry.winner != lure) <= 1
+  claim if verdict(entries) returns told {
+    if told is :leaning(lures, _) { not lures.has(lure) }
+  }
+
+  prove overweight(lure, entries)
+    <= entries.count(entry => entry.followed == lure and entry.winner != lure)
+}
+
 // However long the diary, a player who has never missed is praised.
 pub proof fn a_perfect_player_is_sharp(entries: [Entry]) {
   require entries.size >= 8
