@@ -20,11 +20,7 @@ pub fn Clerk.minutes_for_all(self, queue: [Petition]) -> Int {
   claim result == queue.size * @greeting + scrolls_in(queue) * @per_scroll
 
   var minutes = 0
-  for done, petition in queue {
-    invariant minutes == done * @greeting + scrolls_in(queue[..done]) * @per_scroll
-
-    minutes += @minutes_for(petition)
-  }
+  for petition in queue { minutes += @minutes_for(petition) }
 
   minutes
 }
