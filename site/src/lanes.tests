@@ -79,3 +79,12 @@ test "the result shows each line's sum and lure, which are secret until then" {
     == ["7 greetings × 3 min = 21", "8 scrolls × 2 min = 16"]
   expect tab.texts(css(".desk-2 .walker:not(.gone) .scroll-count")) == ["5", "6", "6", "6"]
 }
+
+test "a click on the people in a line joins it" {
+  tab = open_at_tea()
+  tab.point_at(css(".desk-1"), 500.0, 50.0)
+  tab.pointer_down()
+  wait(80ms)
+  tab.pointer_up()
+  expect tab.is_visible("You join Maud’s line")
+}
