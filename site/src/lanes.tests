@@ -1,3 +1,4 @@
+import random
 import test_tabs { becomes_true, css, wait }
 import ./playing { open_at_tea, open_game }
 
@@ -87,4 +88,36 @@ test "a click on the people in a line joins it" {
   wait(80ms)
   tab.pointer_up()
   expect tab.is_visible("You join Maud’s line")
+}
+
+test "a press anywhere on a lane joins that line, with a mouse or a finger" {
+  set_time_limit(120s)
+  (width, is_finger) = each((1280, false), (390, true))
+  var rng = random.new(width)
+  tab = open_game()
+  tab.resize(width, 1000)
+  for desk in 0..4 {
+    tab.click("Start watching")
+    wait(16s)
+    lane = css(".desk-{desk}")
+    box = tab.bounding_box(lane)
+
+    // The margin keeps clear of the rounded corners.
+    x = 4.0 + rng.float() * (box.width - 8.0)
+    y = 4.0 + rng.float() * (box.height - 8.0)
+    held = 1ms * rng.between(50, 300)
+    if is_finger {
+      tab.finger_down(lane, x, y)
+      wait(held)
+      tab.finger_up()
+    } else {
+      tab.point_at(lane, x, y)
+      tab.pointer_down()
+      wait(held)
+      tab.pointer_up()
+    }
+
+    expect tab.is_visible(css(".desk-{desk}.chosen"))
+    tab.reload()
+  }
 }
