@@ -55,6 +55,9 @@
 .lane:has(.join:enabled:is(:hover, :focus-visible)) { outline: 3px solid var(--gold); }
 .lane:has(.join:is(:hover, :focus-visible)) .tempted { opacity: 1; }
 
+/* The look scales a pressed button, which would shrink that target to the button in mid-click. */
+.join:active { scale: none; }
+
 .stopwatch {
   display: grid;
   place-content: center;
