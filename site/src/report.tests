@@ -143,3 +143,12 @@ test "the report covers every term, and each gauge has its own figures" {
   expect tab.texts(css(".over p span")) == ["You followed it", "It was quickest"]
   expect tab.attribute(css(".over .followed svg"), "viewBox") == "0 0 15 1"
 }
+
+test "a double click on Back to the hall doesn't pick the line that appears under it" {
+  tab = open_at_tea(entries: term_of([0]))
+  lane = tab.bounding_box(css(".desk-3"))
+  tab.click("Report")
+  expect tab.bounding_box("Back to the hall").overlaps(lane)
+  tab.double_click("Back to the hall")
+  expect tab.is_visible("Tea break. Pick your line!")
+}
