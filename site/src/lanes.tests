@@ -121,3 +121,14 @@ test "a press anywhere on a lane joins that line, with a mouse or a finger" {
     tab.reload()
   }
 }
+
+test "a line that only looks quickest in a replay can't be joined there" {
+  tab = open_game(seed: 13)
+  tab.click("Start watching")
+  wait(16s)
+  expect tab.is_enabled("Join Osric’s line")
+
+  // Osric's line, as it's now drawn, takes 55 minutes and Maud's 56. But from tea, Maud's wins.
+  tab.click("Watch again")
+  expect tab.is_disabled("Join Osric’s line")
+}
