@@ -22,6 +22,16 @@ pub type Afternoon { pub readonly hall: Hall, pub readonly phase: Phase }
       @phase == :choosing and old @preview_minute() + 1 >= @hall.preview_minutes()
     }
   }
+  // A pick is judged on the lines that were on show: each held just the people who wait after tea,
+  // with nobody half served.
+  claim every method {
+    if old @chosen() is none and @chosen() is not none {
+      every desk: Desk {
+        (old self).progress(desk).served == @hall.lines[desk].heard.size
+          and (old self).progress(desk).activity == :resting
+      }
+    }
+  }
 
 pub fn Afternoon.new(take hall: Hall) -> Afternoon {
   claim not result.can_join() and result.chosen() is none
