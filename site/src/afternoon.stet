@@ -39,7 +39,7 @@ pub fn Afternoon.new(take hall: Hall) -> Afternoon {
   Afternoon { hall, phase: :closed }
 }
 
-pub fn Afternoon.can_join(self) -> Bool { @phase is :choosing | :rewatching(_) }
+pub fn Afternoon.can_join(self) -> Bool { @phase == :choosing }
 
 pub fn Afternoon.is_running(self) -> Bool {
   @phase is :watching(_) | :rewatching(_) | :racing(_, _)
@@ -105,7 +105,7 @@ pub fn Afternoon.has_arrived(self, desk: Desk) -> Bool {
 
 // Opens the doors, or shows the preview again to a player who hasn't chosen yet.
 pub fn Afternoon.watch(edit self) {
-  claim @hall == old @hall and @chosen() == old @chosen() and @can_join() == old @can_join()
+  claim @hall == old @hall and @chosen() == old @chosen()
   claim if old @phase is :closed | :choosing {
     @is_running() and @preview_minute() == 0
   } else {
@@ -157,9 +157,9 @@ pub fn Afternoon.tick(edit self) {
   }
 }
 
-// Returns false if it's too early to choose, or if a line has been chosen already.
+// Returns false unless the clerks are at tea.
 pub fn Afternoon.join(edit self, desk: Desk) -> Bool {
-  claim result == old @can_join() and @hall == old @hall
+  claim result == (old @phase == :choosing) and @hall == old @hall
   claim if result { @chosen() == desk and @race_minute() == 0 } else { identical(self, old self) }
   claim if old @chosen() is not none { not result }
 
@@ -168,9 +168,18 @@ pub fn Afternoon.join(edit self, desk: Desk) -> Bool {
   true
 }
 
-pub fn Afternoon.skip_race(edit self) {
-  claim @hall == old @hall and @chosen() == old @chosen() and @can_join() == old @can_join()
-  claim if old @phase is :racing(_, _) { @phase is :settled(_) } else { identical(self, old self) }
+// Cuts short a replay or a race. The first viewing can't be skipped.
+pub fn Afternoon.skip(edit self) {
+  claim @hall == old @hall and @chosen() == old @chosen()
+  claim match old @phase {
+    :rewatching(_) => @phase == :choosing
+    :racing(_, _) => @phase is :settled(_)
+    else => identical(self, old self)
+  }
 
-  if @phase is :racing(chosen, _) { @phase = :settled(chosen) }
+  match @phase {
+    :rewatching(_) => @phase = :choosing
+    :racing(chosen, _) => @phase = :settled(chosen)
+    else => {}
+  }
 }

@@ -21,7 +21,7 @@ test "nobody can join until the whole preview has been shown" {
   afternoon.pass(16)
   expect afternoon.served() == [2, 2, 1, 2]
   afternoon.pass(10)
-  afternoon.skip_race()
+  afternoon.skip()
   expect not afternoon.join(0)
   afternoon.pass(1)
   expect afternoon.served() == [3, 3, 2, 3]
@@ -34,7 +34,7 @@ test "the clerks wait at the bell for as long as the player thinks" {
   expect afternoon == at_the_bell()
 }
 
-test "a second viewing ends at the same bell, and can be cut short by joining" {
+test "a second viewing ends at the same bell, and can be skipped" {
   var afternoon = at_the_bell()
   afternoon.watch()
   expect afternoon.served() == [0, 0, 0, 0]
@@ -42,6 +42,9 @@ test "a second viewing ends at the same bell, and can be cut short by joining" {
   expect afternoon == at_the_bell()
   afternoon.watch()
   afternoon.pass(3)
+  expect not afternoon.join(2)
+  afternoon.skip()
+  expect afternoon == at_the_bell()
   expect afternoon.join(2)
   expect afternoon.served() == [3, 3, 2, 3]
 }

@@ -52,7 +52,7 @@ pub fn join(desk: Desk) {
   @saved.change(it => it.record(played_on, entry))
 }
 
-pub fn skip_race() { @today.skip_race() }
+pub fn skip() { @today.skip() }
 
 pub fn begin_next_afternoon() {
   turn_to_next_date()

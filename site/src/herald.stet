@@ -57,6 +57,7 @@ view Actions() {
       <Icon name={icons.play}/>"Start watching"
     </button>
     :watching(minute) | :rewatching(minute) => {
+      if game.today.phase is :rewatching(_) { <button on.click={game.skip()}>"Skip"</button> }
       <p class="countdown">"Tea in {game.today.hall.preview_minutes() - minute} min"</p>
     }
     :choosing => <button on.click={game.watch()}>
@@ -66,7 +67,7 @@ view Actions() {
     :racing(_, _) | :settled(_) => {
       is_racing = game.today.is_running()
       ends_term = (game.date.number + 1) % afternoons_per_term == 0
-      <button class="skip" disabled={not is_racing} on.click={game.skip_race()}>"Skip"</button>
+      <button class="skip" disabled={not is_racing} on.click={game.skip()}>"Skip"</button>
       <button
         class="primary"
         disabled={is_racing}

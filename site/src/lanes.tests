@@ -15,7 +15,7 @@ test "the clerks work through the preview, and nobody can join until tea" {
   expect tab.is_disabled("Join Maud’s line")
   tab.click("Start watching")
   wait(2800ms)
-  expect tab.is_visible("Tea in 22 min")
+  expect tab.is_visible("Tea in 22 min") and not tab.is_visible("Skip")
   expect tab.attribute(css(".clock"), "aria-label") == "The time is 1:05"
   expect tab.texts(css(".speech")) == ["Good day!", "Scroll 2/4", "Scroll 1/1", "Scroll 2/2"]
   expect tab.count(css(".desk-1 .scroll")) == 13
@@ -46,10 +46,12 @@ test "ghosts join the other lines, and each arrives when its sum says" {
     == ["Ghost · 3rd", "Ghost · 1st", "You · 2nd", "Ghost · 4th"]
 }
 
-test "the preview can be watched again, and left early by joining" {
+test "the preview can be watched again, and left early by Skip" {
   tab = open_at_tea()
   tab.click("Watch again")
   expect tab.is_visible("Tea in 27 min") and tab.count(css(".gone")) == 0
+  tab.click("Skip")
+  expect tab.count(css(".teacup")) == 4
   tab.click("Join Maud’s line")
   wait(8s)
   expect tab.is_visible("You picked the quickest line!")
