@@ -130,6 +130,15 @@ test "a tab that missed another's save can't change it" {
   expect saved_diary(tab) == newer
 }
 
+test "a tab that missed another's pick doesn't announce a win that isn't counted" {
+  tab = open_at_tea()
+  tab.store(:local, "diary", json.encode(Diary { seed: 1, entries: term_of([3]) }), is_heard: false)
+  tab.click("Join Maud’s line")
+  wait(8s)
+  expect tab.texts(css(".announcement h2")) == ["Always in the wrong line?"]
+  expect tab.is_visible("Afternoon 2 of 8")
+}
+
 test "two tabs that open before anything is saved end up with one diary" {
   (first, second) = (open_tab("/"), open_tab("/"))
   first.click("Start watching")
