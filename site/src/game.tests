@@ -139,6 +139,21 @@ test "a tab that missed another's pick doesn't announce a win that isn't counted
   expect tab.is_visible("Afternoon 2 of 8")
 }
 
+test "a race is run exactly when its pick is saved, whatever the tab has missed" {
+  // The saved diary is this one or another, and is behind the tab, level with it or ahead.
+  (seed, played) = (u32(each(1, 2)), each(0..4))
+  missed = Diary { seed, entries: term_of(List.filled(played, 0)) }
+  tab = open_at_tea(entries: term_of([0]))
+  tab.store(:local, "diary", json.encode(missed), is_heard: false)
+  tab.click("Join Bertram’s line")
+  wait(100ms)
+
+  is_saved = saved_diary(tab) != missed
+  expect is_saved == (seed == 1 and played == 1)
+  expect tab.is_visible("You join Bertram’s line") == is_saved
+  expect tab.is_visible("Afternoon {played + 1} of 8")
+}
+
 test "two tabs that open before anything is saved end up with one diary" {
   (first, second) = (open_tab("/"), open_tab("/"))
   first.click("Start watching")
