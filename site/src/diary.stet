@@ -50,13 +50,13 @@ pub data Date { seed: u32, number: Size }
 pub fn Diary.next_date(self) -> Date { Date { seed: @seed, number: @entries.size } }
 
 // Only the first choice of an afternoon counts, even if another tab is showing the same one.
-pub fn Diary.record(edit self, date: Date, entry: Entry) {
+// Returns false if this choice doesn't.
+pub fn Diary.record(edit self, date: Date, entry: Entry) -> Bool {
   claim @seed == old @seed
-  claim if date.seed == @seed and date.number == old @entries.size {
-    @entries == old @entries + [entry]
-  } else {
-    @entries == old @entries
-  }
+  claim result == (date.seed == @seed and date.number == old @entries.size)
+  claim if result { @entries == old @entries + [entry] } else { @entries == old @entries }
 
-  if date == @next_date() { @entries.push(entry) }
+  if date != @next_date() { return false }
+  @entries.push(entry)
+  true
 }

@@ -10,9 +10,9 @@ test "an entry says what was followed, what won and what it cost" {
 test "an afternoon is recorded once, and only in its own diary" {
   var diary = Diary { seed: 5 }
   date = diary.next_date()
-  diary.record(date, Entry(sample_hall(), 0))
-  diary.record(date, Entry(sample_hall(), 1))
-  diary.record(Date { seed: 6, number: 1 }, Entry(sample_hall(), 1))
+  expect diary.record(date, Entry(sample_hall(), 0))
+  expect not diary.record(date, Entry(sample_hall(), 1))
+  expect not diary.record(Date { seed: 6, number: 1 }, Entry(sample_hall(), 1))
   expect diary.entries == [Entry(sample_hall(), 0)]
 }
 

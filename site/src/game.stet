@@ -49,7 +49,10 @@ pub fn join(desk: Desk) {
   if not @today.join(desk) { return }
 
   (played_on, entry) = (@date, Entry(@today.hall, desk))
-  @saved.change(it => it.record(played_on, entry))
+  is_counted = @saved.change(it => it.record(played_on, entry))
+
+  // A tab that was frozen may only now learn that another has played this afternoon.
+  if not is_counted { turn_to_next_date() }
 }
 
 pub fn skip() { @today.skip() }
