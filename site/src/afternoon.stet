@@ -34,7 +34,7 @@ pub type Afternoon { pub readonly hall: Hall, pub readonly phase: Phase }
   }
 
 pub fn Afternoon.new(take hall: Hall) -> Afternoon {
-  claim not result.can_join() and result.chosen() is none
+  claim result.phase == :closed and not result.can_join() and result.chosen() is none
 
   Afternoon { hall, phase: :closed }
 }
@@ -81,6 +81,16 @@ pub fn Afternoon.progress(self, desk: Desk) -> Progress {
   // At tea nobody is half served, and nobody who's still waiting has been touched.
   claim if @phase == :choosing {
     result.served == @hall.lines[desk].heard.size and result.activity == :resting
+  }
+
+  // In the race, each petitioner leaves at the very minute that the sum says.
+  claim if @phase is :racing(_, minute) {
+    raced = @hall.lines[desk]
+    gone = result.served - raced.heard.size
+    0 <= gone <= raced.waiting.size
+      and exact_minutes(raced.clerk, raced.waiting[..gone]) <= minute
+      and (gone == raced.waiting.size
+        or minute < exact_minutes(raced.clerk, raced.waiting[..gone + 1]))
   }
 
   line = @hall.lines[desk]

@@ -20,6 +20,10 @@ spec fn is_habit(lure: Lure, entries: [Entry]) -> Bool {
 }
 
 pub fn reliance_on(lure: Lure, entries: [Entry]) -> Reliance {
+  // A lure is charged only for the afternoons on which it was followed.
+  claim result.minutes_lost
+    == entries.filter(entry => entry.followed == lure).sum(entry => Int(entry.waited) - entry.best)
+
   Reliance {
     followed: entries.count(entry => entry.followed == lure),
     won: entries.count(entry => entry.winner == lure),
