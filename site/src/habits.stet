@@ -20,10 +20,6 @@ spec fn is_habit(lure: Lure, entries: [Entry]) -> Bool {
 }
 
 pub fn reliance_on(lure: Lure, entries: [Entry]) -> Reliance {
-  // A lure is charged only for the afternoons on which it was followed.
-  claim result.minutes_lost
-    == entries.filter(entry => entry.followed == lure).sum(entry => Int(entry.waited) - entry.best)
-
   Reliance {
     followed: entries.count(entry => entry.followed == lure),
     won: entries.count(entry => entry.winner == lure),
@@ -101,6 +97,12 @@ pub proof fn the_report_adds_up(entries: [Entry]) {
     == minutes_lost(entries)
 
   if entries.size > 0 { the_report_adds_up(entries[..entries.size - 1]) }
+}
+
+// A lure is charged for just the afternoons on which it was followed.
+pub proof fn the_followed_lure_pays(lure: Lure, entries: [Entry]) {
+  claim reliance_on(lure, entries).minutes_lost
+    == entries.filter(entry => entry.followed == lure).sum(entry => Int(entry.waited) - entry.best)
 }
 
 // The report's two headline figures never contradict each other.
