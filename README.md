@@ -7,18 +7,31 @@ Your picks are kept in your browser.
 
 Run `stet run` to serve it. It's written in Stet, whose pages are experimental.
 
-## Questions for the owner
+## Rules
 
-- **Should a habit take more evidence?** Someone who picks at random is told of a habit about 42% of
-  the time after eight afternoons, and of a clear one 11% of the time. Playing on doesn't cure it:
-  after 400 it's about 18% and 5%. A higher bar would take longer to name a real habit.
-- **Should winners be drawn independently?** Each kind of line wins twice in a term, so a player who
-  keeps count knows the eighth winner's kind. Independent draws would hide it, but a bad habit could
-  then have a lucky term.
-- **Should a phone show all four clerks at once?** At 320 by 568 it shows two, and the player has to
-  scroll, read the ledgers or watch again. Fitting four would mean a much smaller picture.
-- **Should the player be told when a diary can't be read?** Today a new one starts without a word.
-  The game never writes such a diary itself.
+These must always hold:
+
+- You're never told of a habit unless that kind of line has misled you at least three times.
+- If you always take one kind of line for eight afternoons or more, and it wins at most half of
+  them, you're told clearly of that habit and of no other.
+- On a phone, you can see all four clerks work without scrolling.
+
+**Habits.** A kind's *excess* is how many more times you followed it than it won. After n afternoons,
+from eight on, a habit is named when the largest excess is at least √n ("may overweight"), and it's
+clear from √(2n). Old diaries are judged the same way. Someone who only guesses is still told of a
+habit 11% of the time after eight afternoons, and of a clear one 2% of the time. The chance is
+highest after nine, at 16%. It's 11% after sixteen, and about 5% after 400.
+
+**Winners.** Each kind of line wins twice a term, so that a bad habit can't have a lucky term. The
+price is that a player who keeps count can know the eighth winner's kind.
+
+**What's in view.** In a window of at least 390 by 664, the preview, tea and the race need no
+scrolling to see the four clerks with their ledgers, lines and Join buttons, the announcement's
+heading, and its buttons or countdown. The page goes back to its top when watching starts, and on
+coming back from the report. The key, the result and smaller windows may need scrolling.
+
+**A lost diary.** If the page opens on a saved diary that can't be read, it says so, and a new one
+begins. The notice goes when watching starts, or when another tab saves a diary that can be read.
 
 ## Proved
 
