@@ -68,13 +68,12 @@ lets no unfair hall through and refuses no fair one. That the dealer ever finds 
 
 - A right pick loses no time, and a wrong one loses some. Each pick, win and lost minute is charged
   to exactly one kind of line, and lost minutes go to the kind that you followed.
-- A kind's *excess* is how many more times you followed it than it won. After n afternoons, from
-  eight on, a habit is named exactly when the largest excess is at least √(n/2), and it's a clear one
-  from √n. The kinds that are named are those with that excess.
+- After n afternoons, from eight on, a habit is named exactly when the largest excess is at least √n,
+  and it's a clear one from √(2n). The kinds that are named are those with that excess.
 - With no habit, you're rated sharp exactly when at least three picks in four were right.
 - Someone who always takes one kind of line, which wins at most half of the time, has that habit
   named as a clear one, and no other. Someone who never misses is rated sharp.
-- A kind that never misled you is never named, and nor is one that misled you only once.
+- A kind that has misled you fewer than three times is never named.
 
 ## Checked as it runs
 

@@ -13,10 +13,10 @@ spec fn overweight(lure: Lure, entries: [Entry]) -> Int {
   entries.count(entry => entry.followed == lure) - entries.count(entry => entry.winner == lure)
 }
 
-// A habit is an excess of at least √(n/2) in n afternoons.
+// A habit is an excess of at least √n in n afternoons.
 spec fn is_habit(lure: Lure, entries: [Entry]) -> Bool {
   excess = overweight(lure, entries)
-  excess > 0 and excess * excess * 2 >= entries.size
+  excess > 0 and excess * excess >= entries.size
 }
 
 pub fn reliance_on(lure: Lure, entries: [Entry]) -> Reliance {
@@ -56,10 +56,10 @@ pub fn verdict(entries: [Entry]) -> Verdict {
     }
   }
 
-  // A habit is strong from an excess of √n.
+  // A habit is strong from an excess of √(2n).
   claim if result is :leaning(lures, is_strong) {
     every lure in lures {
-      is_strong == (overweight(lure, entries) * overweight(lure, entries) >= entries.size)
+      is_strong == (overweight(lure, entries) * overweight(lure, entries) >= 2 * entries.size)
     }
   }
 
@@ -67,19 +67,19 @@ pub fn verdict(entries: [Entry]) -> Verdict {
   claim if result == :sharp { right * 100 >= entries.size * 75 }
   claim if result == :scattered { right * 100 < entries.size * 75 }
 
-  // Nobody is accused of a habit on the strength of one slip.
+  // Nobody is accused of a habit on the strength of one or two slips.
   claim if result is :leaning(lures, _) {
-    not lures.is_empty() and every lure in lures { overweight(lure, entries) >= 2 }
+    not lures.is_empty() and every lure in lures { overweight(lure, entries) >= 3 }
   }
 
   if entries.size < afternoons_per_term { return :too_early }
 
   // Over n afternoons, guessing alone gives an excess whose standard deviation is 0.43 √n. A lean
-  // has to be 1.6 times that, and a strong one 2.3 times.
+  // has to be 2.3 times that, and a strong one 3.3 times.
   most = Lure.all.map(lure => reliance_on(lure, entries).excess()).max() else never
-  if most > 0 and 2 * most * most >= entries.size {
+  if most > 0 and most * most >= entries.size {
     lures = Lure.all.filter(lure => reliance_on(lure, entries).excess() == most)
-    return :leaning(lures, most * most >= entries.size)
+    return :leaning(lures, most * most >= 2 * entries.size)
   }
 
   if 4 * count_right(entries) >= 3 * entries.size { :sharp } else { :scattered }
@@ -127,9 +127,9 @@ pub proof fn no_blame_without_a_mistake(lure: Lure, entries: [Entry]) {
   }
 }
 
-// A lure has to mislead the player at least twice to be named.
-pub proof fn no_blame_for_one_slip(lure: Lure, entries: [Entry]) {
-  require entries.count(entry => entry.followed == lure and entry.winner != lure) <= 1
+// A lure has to mislead the player at least three times to be named.
+pub proof fn no_blame_for_two_slips(lure: Lure, entries: [Entry]) {
+  require entries.count(entry => entry.followed == lure and entry.winner != lure) <= 2
   claim if verdict(entries) returns told {
     if told is :leaning(lures, _) { not lures.has(lure) }
   }

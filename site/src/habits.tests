@@ -43,13 +43,14 @@ test "reliance sets the picks beside the wins" {
   entries = term_of([0, 1, 0, 0, 2, 2, 0, 3])
   expect reliance_on(:fewest_heads, entries) == Reliance { followed: 4, won: 2, minutes_lost: 30 }
   expect reliance_on(:fewest_scrolls, entries) == Reliance { followed: 1, won: 2, minutes_lost: 10 }
-  expect verdict(entries) == :leaning([:fewest_heads], false)
+  expect verdict(entries) == :scattered
 }
 
 expect verdict([]) == :too_early
 expect verdict(term_of([0, 0, 0, 0, 0, 0, 0])) == :too_early
-expect verdict(term_of([0, 0, 0, 0, 0, 2, 3, 3])) == :leaning([:fewest_heads], true)
-expect verdict(term_of([1, 1, 1, 1, 2, 2, 2, 2])) == :leaning([:fewest_scrolls, :moved_last], false)
+expect verdict(term_of([0, 0, 0, 0, 0, 2, 3, 3])) == :leaning([:fewest_heads], false)
+expect verdict(term_of([0, 0, 0, 0, 0, 0, 3, 3])) == :leaning([:fewest_heads], true)
+expect verdict(term_of([1, 1, 1, 1, 2, 2, 2, 2])) == :scattered
 expect verdict(term_of([0, 1, 0, 1, 2, 2, 3, 3])) == :sharp
 expect verdict(term_of([0, 1, 2, 1, 0, 2, 3, 3])) == :scattered
 
@@ -65,24 +66,45 @@ fn verdict_after(afternoons: Size, slips: Size) -> Verdict {
 // A longer diary needs more slips to show a habit. These are on both sides of each threshold.
 test verdict_after {
   8, 1    => :sharp
-  8, 2    => :leaning([:moved_last], false)
+  8, 2    => :sharp
+  8, 3    => :leaning([:moved_last], false)
+  8, 4    => :leaning([:moved_last], true)
   9, 2    => :sharp
-  9, 3    => :leaning([:moved_last], true)
-  10, 3   => :leaning([:moved_last], false)
-  16, 4   => :leaning([:moved_last], true)
-  17, 4   => :leaning([:moved_last], false)
-  18, 3   => :leaning([:moved_last], false)
-  19, 3   => :sharp
-  800, 19 => :sharp
-  800, 20 => :leaning([:moved_last], false)
-  800, 28 => :leaning([:moved_last], false)
-  800, 29 => :leaning([:moved_last], true)
+  9, 3    => :leaning([:moved_last], false)
+  9, 4    => :leaning([:moved_last], false)
+  10, 3   => :scattered
+  16, 4   => :leaning([:moved_last], false)
+  17, 4   => :sharp
+  18, 6   => :leaning([:moved_last], true)
+  19, 6   => :leaning([:moved_last], false)
+  800, 28 => :sharp
+  800, 29 => :leaning([:moved_last], false)
+  800, 39 => :leaning([:moved_last], false)
+  800, 40 => :leaning([:moved_last], true)
 }
 
 test "of two habits, only the stronger is named" {
-  // Scrolls are followed 8 times and movement 7, and each wins 4 times.
-  entries = term_of([1, 1, 1, 1, 2, 2, 2, 2]) + term_of([1, 1, 1, 1, 2, 2, 2, 3])
+  // Scrolls are followed 13 times and movement 11, and each wins 6 times. Either would be a habit.
+  even = term_of([1, 1, 1, 1, 2, 2, 2, 2])
+  entries = even + even + term_of([1, 1, 1, 1, 2, 2, 2, 1])
   expect verdict(entries) == :leaning([:fewest_scrolls], true)
+}
+
+// README.md gives these as 11% and 2%.
+test "of all the ways to guess through a term, few are told of a habit" {
+  set_time_limit(120s)
+  choices = List.filled_by(4, pick => term_of(List.filled(8, pick)))
+  var named = 0, clear = 0
+  for way in 0..4.pow(8) {
+    entries = List.filled_by(8, day => choices[way / 4.pow(day) % 4][day])
+    if verdict(entries) is :leaning(_, is_strong) {
+      named += 1
+      if is_strong { clear += 1 }
+    }
+  }
+
+  // One kind is taken 8, 7, 6 or 5 times in 1, 24, 252 or 1,512 ways.
+  expect named == 4 * (1 + 24 + 252 + 1512) and clear == 4 * (1 + 24 + 252)
 }
 
 test "over two terms, twelve right picks are sharp and eleven aren't" {

@@ -78,7 +78,7 @@ view Verdict() {
     :scattered => {
       <h2>"Wanderer of the Hall"</h2>
       <p>
-        "Your misses follow no one habit. Weigh heads for a chatty clerk, and scrolls for a slow reader."
+        "No habit stands out yet. Weigh heads for a chatty clerk, and scrolls for a slow reader."
       </p>
     }
   }

@@ -95,29 +95,53 @@ test "each habit gets its own title, advice and gauge" {
   expect open_report(entries).texts(css(".over h3")) == [heading]
 }
 
-test "two slips are a maybe, and three are clear" {
+const wanderer: List<Text> = [
+  "Wanderer of the Hall",
+  "No habit stands out yet. Weigh heads for a chatty clerk, and scrolls for a slow reader.",
+]
+
+test "in one term, four picks of a kind are no habit, five are a maybe, and six are clear" {
+  advice = "overweight the line with the fewest heads. A short line can hide a lot of reading."
+  four = term_of([0, 0, 1, 0, 0, 3, 2, 1])
+  expect habits.count_right(four) == 3
+  expect verdict_shown(four) == wanderer
+  expect verdict_shown(term_of([0, 0, 1, 0, 0, 0, 2, 3]))
+    == ["Counter of Heads", "You may {advice}"]
+  expect verdict_shown(term_of([0, 0, 1, 0, 0, 0, 0, 3]))
+    == ["Counter of Heads", "You clearly {advice}"]
+}
+
+test "two misses on one kind of line still leave a reader of clerks" {
+  expect verdict_shown(term_of([0, 0, 0, 1, 0, 2, 3, 3]))[0] == "Reader of Clerks"
+}
+
+test "in two terms, seven picks of a kind are no habit, eight or nine a maybe, and ten clear" {
   advice = "overweight the line that moved last. One step forward says little about the next."
-  expect verdict_shown(term_of([2, 2, 1, 1, 2, 2, 3, 3]))
-    == ["Chaser of Motion", "You may {advice}"]
-  expect verdict_shown(term_of([2, 2, 2, 1, 2, 2, 3, 3]))
-    == ["Chaser of Motion", "You clearly {advice}"]
+  first = term_of([0, 0, 1, 1, 2, 2, 0, 1])
+  seven = first + term_of([2, 2, 2, 3, 3, 3, 2, 2])
+  expect habits.count_right(seven) == 6
+  expect verdict_shown(seven) == wanderer
+  for (second, strength) in [
+    ([2, 2, 2, 2, 2, 3, 2, 3], "may"),
+    ([2, 2, 2, 2, 2, 2, 2, 3], "may"),
+    ([2, 2, 2, 2, 2, 2, 2, 2], "clearly"),
+  ] {
+    expect verdict_shown(first + term_of(second)) == ["Chaser of Motion", "You {strength} {advice}"]
+  }
 }
 
 test "habits that tie are both named" {
-  expect verdict_shown(term_of([1, 1, 1, 1, 2, 2, 2, 2])) == [
-    "Weigher of Scrolls and Chaser of Motion",
+  expect verdict_shown(term_of(List.filled(8, 0)) + term_of(List.filled(8, 1))) == [
+    "Counter of Heads and Weigher of Scrolls",
+    "You may overweight the line with the fewest heads. A short line can hide a lot of reading.",
     "You may overweight the line with the fewest scrolls. Even one scroll costs a whole greeting.",
-    "You may overweight the line that moved last. One step forward says little about the next.",
   ]
 }
 
 test "a player with no habit is a reader or a wanderer, by how often they were right" {
   expect verdict_shown(term_of([0, 1, 0, 1, 2, 2, 3, 3]))
     == ["Reader of Clerks", "You’re hard to fool, and no shortcut has a hold on you."]
-  expect verdict_shown(term_of([0, 1, 2, 1, 0, 2, 3, 3])) == [
-    "Wanderer of the Hall",
-    "Your misses follow no one habit. Weigh heads for a chatty clerk, and scrolls for a slow reader.",
-  ]
+  expect verdict_shown(term_of([0, 1, 2, 1, 0, 2, 3, 3])) == wanderer
 }
 
 test "seven afternoons earn no title" {
@@ -127,17 +151,17 @@ test "seven afternoons earn no title" {
 
 test "the report covers every term, and each gauge has its own figures" {
   // Movement is overweighted in the first term, and heads in the second and over all.
-  tab = open_report(term_of([2, 2, 1, 1, 2, 2, 3, 1]) + term_of([0, 0, 0, 0, 0, 0, 0]))
+  tab = open_report(term_of([2, 2, 1, 0, 2, 2, 3, 1]) + term_of([0, 0, 0, 0, 0, 0, 0]))
   expect tab.texts(css(".report h2")) == ["Counter of Heads"]
   expect tab.texts(css(".stats dt, .stats dd"))
-    == ["Quickest line picked", "7 of 15", "Lost to your ghosts", "80 min"]
+    == ["Quickest line picked", "6 of 15", "Lost to your ghosts", "90 min"]
   expect tab.texts(css(".gauge h3, .cost")) == [
-    "Head count", "Cost you 50 min",
+    "Head count", "Cost you 60 min",
     "Scroll count", "Cost you 10 min",
     "Latest movement", "Cost you 20 min",
     "None of the three", "Cost you 0 min",
   ]
-  expect tab.texts(css(".followed b")) == ["7 of 15", "3 of 15", "4 of 15", "1 of 15"]
+  expect tab.texts(css(".followed b")) == ["8 of 15", "2 of 15", "4 of 15", "1 of 15"]
   expect tab.texts(css(".gauge p:last-child b")) == ["4 of 15", "4 of 15", "4 of 15", "3 of 15"]
   expect tab.texts(css(".over h3")) == ["Head count"]
   expect tab.texts(css(".over p span")) == ["You followed it", "It was quickest"]
