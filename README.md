@@ -91,7 +91,8 @@ aren't checked against the halls that were dealt, so a consistent edit by hand i
   on its robe, clear of its neighbors, in type of about 12 pixels or more. That's tried in Chromium
   on one hall, in six windows from 320 to 1920 pixels wide. Colors and motion aren't checked.
 - A click or a tap anywhere on a lane joins that line.
-- The page's timer and its saving. A browser that's killed can lose its last minute of picks.
+- The page's timer, its saving and the notice of a lost diary. A browser that's killed can lose its
+  last minute of picks.
 - Play in two tabs, including Start over in one during the other's race or result. A tab that missed
   another's pick moves on to the next afternoon when you join, and runs no race. A browser has no
   lock on its storage, so of two saves within a few milliseconds, one may be lost.

@@ -22,6 +22,11 @@ pub live entries = @saved.value.entries
 pub var date = @saved.value.next_date()
 pub var today = afternoon_on(@date)
 
+// The player is told of a diary that couldn't be read as the page opened, until they start watching
+// or another tab replaces it.
+var is_loss_news = @saved.is_unreadable
+pub live has_lost_diary = @is_loss_news and @saved.is_unreadable
+
 // How long a palace minute lasts on the screen.
 pub live minute_length = if @today.chosen() is none {
   preview_minute
@@ -42,7 +47,10 @@ task run_clock {
   }
 }
 
-pub fn watch() { @today.watch() }
+pub fn watch() {
+  @is_loss_news = false
+  @today.watch()
+}
 
 // The choice is saved at once, so reloading in the middle of a losing race doesn't undo it.
 pub fn join(desk: Desk) {

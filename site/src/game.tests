@@ -1,6 +1,6 @@
 import json
 import random
-import test_tabs { BrowserTab, css, open_tab, wait }
+import test_tabs { BrowserTab, css, open_blank_tab, open_tab, wait }
 import ./playing { open_at_tea, open_game }
 import ./samples { entry_json, term_of }
 
@@ -51,6 +51,65 @@ test "a diary that can't be read gives way to a new one" {
   expect tab.is_visible("Osric") and tab.is_visible("Start watching")
 }
 
+const loss_notice = "Your saved afternoons couldn’t be read, so a new diary begins."
+const torn_diary = `{"seed":1,"entries":[{"followed"`
+
+fn open_on(text: Str) -> BrowserTab {
+  tab = open_blank_tab()
+  tab.store(:local, "diary", text)
+  tab.visit("/")
+  tab
+}
+
+test "a lost diary is announced until watching starts, and its text is kept" {
+  old_text = each(torn_diary, "", "null", `{"seed":-1}`)
+  tab = open_on(old_text)
+  expect tab.is_visible("Afternoon 1 of 8") and tab.is_visible(loss_notice)
+  wait(1m)
+  tab.click("Report")
+  tab.click("Back to the hall")
+  expect tab.is_visible(loss_notice)
+
+  tab.click("Start watching")
+  expect not tab.is_visible(loss_notice)
+  wait(16s)
+  tab.click("Join Maud’s line")
+  tab.reload()
+  expect tab.is_visible("Afternoon 2 of 8") and not tab.is_visible(loss_notice)
+  expect tab.stored(:local, "diary.unread") == old_text
+}
+
+test "a first visit and a readable diary announce no loss" {
+  tab = open_tab("/")
+  expect tab.is_visible("Start watching") and not tab.is_visible(loss_notice)
+  tab.store(:local, "diary", json.encode(Diary { seed: 1, entries: term_of(each([], [0])) }))
+  tab.reload()
+  expect tab.is_visible("Start watching") and not tab.is_visible(loss_notice)
+}
+
+test "a loss isn't announced again when the new diary can't be saved" {
+  tab = open_on(torn_diary)
+  tab.set_storage_full(true)
+  tab.click("Start watching")
+  wait(16s)
+  tab.click("Join Maud’s line")
+  tab.click("Skip")
+  tab.click("Report")
+  tab.click("Back to the hall")
+  expect tab.is_visible("Start watching") and not tab.is_visible(loss_notice)
+  expect tab.stored(:local, "diary") == torn_diary
+}
+
+test "a loss is no longer announced once another tab has begun the new diary" {
+  (first, second) = (open_on(torn_diary), open_tab("/"))
+  second.click("Start watching")
+  wait(16s)
+  expect first.is_visible(loss_notice)
+  second.click("Join Maud’s line")
+  wait(100ms)
+  expect first.is_visible("Afternoon 2 of 8") and not first.is_visible(loss_notice)
+}
+
 test "a diary with a right pick that lost time is set aside, and isn't reported" {
   tab = open_tab("/")
   sound = `{"seed":1,"entries":[` + entry_json(:moved_last, :moved_last, 30) + "]}"
@@ -62,6 +121,7 @@ test "a diary with a right pick that lost time is set aside, and isn't reported"
   damaged = `{"seed":1,"entries":[` + entry_json(:moved_last, :moved_last, 50) + "]}"
   tab.store(:local, "diary", damaged)
   tab.reload()
+  expect tab.is_visible(loss_notice)
   tab.click("Report")
   expect tab.count(css(".stats dd")) == 0
   expect tab.is_visible("Play 8 more afternoons to earn your title.")

@@ -21,6 +21,9 @@ view Announcement() {
       <p>
         "Watch four palace clerks at work, then join the line that will get you to a desk first."
       </p>
+      if game.has_lost_diary {
+        <p class="lost-diary">"Your saved afternoons couldn’t be read, so a new diary begins."</p>
+      }
     }
     :watching(_) | :rewatching(_) => {
       <h2>"Watch the clerks"</h2>
