@@ -1,4 +1,5 @@
 @import "stet/look";
+@import "./styles/masthead.css";
 @import "./styles/herald.css";
 @import "./styles/hall.css";
 @import "./styles/scene.css";
@@ -31,15 +32,3 @@ html, body { background: var(--night); }
   background: none;
   color: var(--cream);
 }
-
-.masthead {
-  display: flex;
-  flex-wrap: wrap;
-  align-items: center;
-  justify-content: space-between;
-  gap: 0.25rem 1.5rem;
-  padding: 0.6rem 0;
-  border-bottom: 1px solid #ffffff22;
-}
-
-.masthead h1 { margin: 0; color: var(--gold); font-size: clamp(1.2rem, 3vw, 1.6rem); }

@@ -1,11 +1,18 @@
-import test_tabs { BoundingBox, BrowserTab, css }
+import json
+import test_tabs { BoundingBox, BrowserTab, css, open_blank_tab, wait }
 import ./dealer { deal, longest_queue }
-import ./playing { open_at_tea }
+import ./diary { Diary }
+import ./playing { open_at_tea, open_game }
+import ./samples { term_of }
 
 with test_tabs
 
-// A wide screen, the narrowest one with cards beside the rooms, and phones both ways up.
-const windows = [(1920, 1080), (1280, 720), (992, 900), (844, 390), (390, 800), (320, 568)]
+// A wide screen, the narrowest one with cards beside the rooms, a short one, a tablet, and phones
+// both ways up.
+const windows = [
+  (1920, 1080), (1280, 720), (992, 900), (900, 664), (768, 1024),
+  (844, 390), (390, 800), (390, 664), (320, 568),
+]
 
 // In pixels. A line of 12-pixel type is about this tall.
 const smallest_digit = 13.0
@@ -48,6 +55,9 @@ test "the longest line is wholly in view with the player behind it, and can be r
   tab = open_at_tea()
   tab.resize(width, height)
   expect not tab.overflows_horizontally(css(".ledger, .ledger .took"))
+
+  // A time's box is as tall as its line, but its unit's is as tall as the type.
+  expect tab.bounding_box(css(".desk-0 .ledger li:last-child .unit")).height >= smallest_digit
   tab.hover("Join Ysolde’s line")
   expect_whole_line_in_view(tab, 3, longest_queue, "tempted", width)
 
@@ -69,4 +79,88 @@ test "a wide screen shows all four lines at once" {
   tab.resize(width, height)
   window = BoundingBox { x: 0.0, y: 0.0, width: F64(width), height: F64(height) }
   expect tab.bounding_boxes(css(".lane")).count(lane => encloses(window, lane)) == 4
+}
+
+// `controls` is what the announcement offers, and `ends` is what each lane ends with.
+fn expect_all_four_in_view(tab: BrowserTab, size: (Int, Int), controls: List<Text>, ends: Str) {
+  window = BoundingBox { x: 0.0, y: 0.0, width: F64(size.0), height: F64(size.1) }
+  expect tab.texts(css(".actions > *")) == controls
+  announced = tab.bounding_boxes(css(".announcement > *, .actions > *"))
+  lanes = tab.bounding_boxes(css(".lane"))
+  expect lanes.size == 4 and (announced + lanes).all(box => encloses(window, box))
+  expect not any_overlap(announced + lanes)
+
+  // A lane cuts off whatever spills out of it.
+  parts = tab.bounding_boxes(css(".lane :is(h3, .ledger, .room, {ends})"))
+  expect parts.size == 16 and not any_overlap(parts)
+  for index, part in parts { expect encloses(lanes[index / 4], part) }
+}
+
+// Boxes that only touch don't count, even if their edges were rounded differently.
+fn any_overlap(boxes: [BoundingBox]) -> Bool {
+  for index, box in boxes {
+    inside = BoundingBox {
+      x: box.x + 0.1,
+      y: box.y + 0.1,
+      width: box.width - 0.2,
+      height: box.height - 0.2,
+    }
+
+    if boxes[..index].any(earlier => earlier.overlaps(inside)) { return true }
+  }
+
+  false
+}
+
+test "all four clerks are in view through the preview, tea and the race" {
+  set_time_limit(120s)
+  size = each((390, 664), (768, 1024), (900, 664))
+  tab = open_game()
+  tab.resize(size.0, size.1)
+  tab.click("Start watching")
+  wait(6s)
+  expect tab.texts(css(".lane h3")) == ["Osric", "Maud", "Tancred", "Ysolde"]
+  expect_all_four_in_view(tab, size, ["Tea in 16 min"], ".join")
+
+  wait(10s)
+  expect_all_four_in_view(tab, size, ["Watch again"], ".join")
+  for desk, heads in [6, 7, 4, 7] {
+    expect_whole_line_in_view(tab, desk, heads, "tempted", size.0)
+  }
+
+  tab.click("Join Maud’s line")
+  wait(2s)
+  expect_all_four_in_view(tab, size, ["Skip", "Next afternoon"], ".stopwatch")
+}
+
+// The widths are on both sides of each change of layout, and the heights take the picture from its
+// smallest to its largest.
+const roomy_widths = [390, 500, 639, 640, 991, 992, 1920]
+const roomy_heights = [664, 720, 830, 950]
+
+fn expect_any_roomy_window_fits(tab: BrowserTab, controls: List<Text>, ends: Str) {
+  for width in roomy_widths {
+    for height in roomy_heights {
+      tab.resize(width, height)
+      expect_all_four_in_view(tab, (width, height), controls, ends)
+    }
+  }
+}
+
+test "all four clerks fit any window from 390 by 664, with a mouse or a touch screen" {
+  set_time_limit(120s)
+  tab = open_blank_tab()
+  if each(false, true) { tab.add_touch_screen() }
+
+  // The eighth afternoon has the longest name and the longest button.
+  tab.store(:local, "diary", json.encode(Diary { seed: 1, entries: term_of(List.filled(7, 0)) }))
+  tab.visit("/")
+  tab.click("Start watching")
+  wait(16s)
+  expect_any_roomy_window_fits(tab, ["Watch again"], ".join")
+  tab.click("Watch again")
+  expect_any_roomy_window_fits(tab, ["Skip", "Tea in 26 min"], ".join")
+  tab.click("Skip")
+  tab.click("Join Perpetua’s line")
+  expect_any_roomy_window_fits(tab, ["Skip", "Read your report"], ".stopwatch")
 }
