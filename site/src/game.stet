@@ -50,6 +50,7 @@ task run_clock {
 pub fn watch() {
   @is_loss_news = false
   @today.watch()
+  scroll_to_top()
 }
 
 // The choice is saved at once, so reloading in the middle of a losing race doesn't undo it.
@@ -75,6 +76,7 @@ pub fn show(wanted: Screen) { @screen = wanted }
 pub fn return_to_hall() {
   if @today.phase is :settled(_) { turn_to_next_date() }
   show(:hall)
+  scroll_to_top()
 }
 
 pub fn start_over() {
@@ -93,6 +95,9 @@ fn turn_to_next_date() {
   @date = @saved.value.next_date()
   @today = afternoon_on(@date)
 }
+
+// All four clerks are in view from there.
+fn scroll_to_top() { Window.scroll("html", 0, 0) }
 
 fn afternoon_on(day: Date) -> Afternoon { Afternoon(dealer.deal(day.seed, day.number)) }
 

@@ -164,3 +164,44 @@ test "all four clerks fit any window from 390 by 664, with a mouse or a touch sc
   tab.click("Join Perpetua’s line")
   expect_any_roomy_window_fits(tab, ["Skip", "Read your report"], ".stopwatch")
 }
+
+fn scroll_to_foot(tab: BrowserTab) {
+  tab.scroll_by(css(".palace"), 0.0, 2000.0)
+  wait(1s)
+  expect tab.bounding_box(css(".masthead")).y < 0.0
+}
+
+test "the next afternoon begins in view, however far the result was scrolled" {
+  set_time_limit(120s)
+  (size, is_by_key) =
+    each(((390, 664), true), ((390, 664), false), ((768, 1024), true), ((900, 664), true))
+  tab = open_at_tea()
+  tab.resize(size.0, size.1)
+  tab.click("Join Maud’s line")
+  tab.click("Skip")
+  scroll_to_foot(tab)
+
+  // A key presses the button where it is, but a click first scrolls back as far as the button.
+  if is_by_key { tab.press("enter") } else { tab.click("Next afternoon") }
+  expect tab.is_visible("Afternoon 2 of 8") and tab.bounding_box(css(".masthead")).y == 0.0
+  expect_all_four_in_view(tab, size, ["Tea in {deal(1, 1).preview_minutes()} min"], ".join")
+}
+
+test "the hall is in view on starting, on watching again and on coming back from the report" {
+  set_time_limit(120s)
+  tab = open_game(entries: term_of([0]))
+  tab.resize(390, 664)
+  countdown = "Tea in {deal(1, 1).preview_minutes()} min"
+  for (button, controls) in [("Start watching", 1), ("Watch again", 2)] {
+    tab.focus(button)
+    scroll_to_foot(tab)
+    tab.press("enter")
+    expect_all_four_in_view(tab, (390, 664), ["Skip", countdown][2 - controls..], ".join")
+    wait(16s)
+  }
+
+  tab.click("Report")
+  scroll_to_foot(tab)
+  tab.click("Back to the hall")
+  expect_all_four_in_view(tab, (390, 664), ["Watch again"], ".join")
+}
