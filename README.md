@@ -89,10 +89,12 @@ aren't checked against the halls that were dealt, so a consistent edit by hand i
   every title, piece of advice and gauge of the report is read back.
 - The longest line at tea is wholly in view with the player behind it, and each scroll count is
   on its robe, clear of its neighbors. Counts and ledger times are in type of about 12 pixels or more.
-  That's tried in Chromium on one hall, in nine windows from 320 to 1920 pixels wide. Colors and
-  motion aren't checked.
+  That's tried in Chromium on one hall, in nine windows from 320 to 1920 pixels wide.
 - All four clerks are in view in the preview, at tea and in the race. That's tried in 30 windows from
   390 by 664 up, most of them with a touch screen too, with the browser's text at its usual size.
+- What can really be seen, from the pixels of the built page on a wide screen and a phone, in one
+  hall. That's test/on_screen.mjs, which `stet test --scripts` runs.
+  - A ledger's colors are those of the key, and the two differ.
 - A click or a tap anywhere on a lane joins that line.
 - The page's timer, its saving and the notice of a lost diary. A browser that's killed can lose its
   last minute of picks.

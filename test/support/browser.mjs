@@ -1,0 +1,146 @@
+// Opens the built site in Chromium, in real time, and reads what's on the screen. Stet's own tabs
+// can't: they read no pixel outside a canvas, and a wait there finishes every transition.
+import { spawn } from "node:child_process";
+import { once } from "node:events";
+import { mkdtemp, readFile, rm } from "node:fs/promises";
+import { createServer } from "node:http";
+import { tmpdir } from "node:os";
+import { extname, join } from "node:path";
+
+const contentTypes = { ".html": "text/html", ".js": "text/javascript", ".css": "text/css" };
+
+async function serve(folder) {
+  const server = createServer(async (request, response) => {
+    const path = new URL(request.url, "http://localhost").pathname;
+    const file = join(folder, path === "/" ? "index.html" : path);
+    const body = await readFile(file).catch(() => null);
+    const type = contentTypes[extname(file)] ?? "application/octet-stream";
+    response.writeHead(body ? 200 : 404, { "content-type": type }).end(body);
+  });
+  await once(server.listen(0, "127.0.0.1"), "listening");
+  return server;
+}
+
+// Chromium takes DevTools commands on one pipe and answers on another, and exits if they close.
+function launch(profile) {
+  const flags = ["--headless", "--remote-debugging-pipe", `--user-data-dir=${profile}`];
+  flags.push("--disable-background-networking", "--disable-partial-raster", "--hide-scrollbars");
+
+  // Stet's own tests go by this setting too.
+  if (process.env.STET_NO_BROWSER_SANDBOX === "1") flags.push("--no-sandbox");
+  const program = process.env.CHROME_PATH ?? process.env.CHROME ?? "chromium";
+  const chromium = spawn(program, flags, { stdio: ["ignore", "ignore", "ignore", "pipe", "pipe"] });
+
+  const waiting = new Map();
+  let unread = "";
+  chromium.stdio[4].setEncoding("utf8").on("data", chunk => {
+    const messages = (unread + chunk).split("\0");
+    unread = messages.pop();
+    for (const message of messages.map(text => JSON.parse(text))) {
+      waiting.get(message.id ?? message.method)?.(message);
+    }
+  });
+
+  let sent = 0;
+  const hear = key => new Promise(resolve => waiting.set(key, resolve));
+  async function send(method, params, sessionId) {
+    chromium.stdio[3].write(JSON.stringify({ id: ++sent, method, params, sessionId }) + "\0");
+    const { result, error } = await hear(sent);
+    if (error) throw new Error(`${method}: ${error.message}`);
+    return result;
+  }
+
+  return { send, hear, exited: once(chromium, "exit") };
+}
+
+// Runs `steps` on the page, with motion on and `diary` saved.
+export async function withPage({ width, height, diary }, steps) {
+  const server = await serve(process.env.SITE);
+  const profile = await mkdtemp(join(tmpdir(), "quicker-line-"));
+  const browser = launch(profile);
+  try {
+    const { targetId } = await browser.send("Target.createTarget", { url: "about:blank" });
+    const { sessionId } = await browser.send("Target.attachToTarget", { targetId, flatten: true });
+    const page = new Page((method, params) => browser.send(method, params, sessionId));
+    const screen = { width, height, deviceScaleFactor: 1, mobile: false };
+    const motion = { name: "prefers-reduced-motion", value: "no-preference" };
+    const source = `localStorage.diary = ${JSON.stringify(diary)}`;
+    await page.send("Page.enable");
+    await page.send("Emulation.setDeviceMetricsOverride", screen);
+    await page.send("Emulation.setEmulatedMedia", { features: [motion] });
+    await page.send("Page.addScriptToEvaluateOnNewDocument", { source });
+
+    const loaded = browser.hear("Page.loadEventFired");
+    await page.send("Page.navigate", { url: `http://127.0.0.1:${server.address().port}/` });
+    await loaded;
+    await steps(page);
+  } finally {
+    browser.send("Browser.close");
+    await browser.exited;
+    server.close();
+    await rm(profile, { recursive: true, maxRetries: 10 });
+  }
+}
+
+class Page {
+  constructor(send) {
+    this.send = send;
+  }
+
+  // Calls `code` inside the page, so it can use only its arguments.
+  async run(code, ...args) {
+    const expression = `(${code})(...${JSON.stringify(args)})`;
+    const options = { expression, awaitPromise: true, returnByValue: true };
+    const { result, exceptionDetails } = await this.send("Runtime.evaluate", options);
+    if (exceptionDetails) throw new Error(exceptionDetails.exception.description);
+    return result.value;
+  }
+
+  waitForText(text) {
+    return this.run(async text => {
+      while (!document.body.textContent.includes(text)) await new Promise(requestAnimationFrame);
+    }, text);
+  }
+
+  press(label) {
+    return this.run(label => {
+      const buttons = [...document.querySelectorAll("button")];
+      buttons.find(button => (button.ariaLabel ?? button.textContent) === label).click();
+    }, label);
+  }
+
+  texts(selector) {
+    return this.run(selector => {
+      return [...document.querySelectorAll(selector)].map(element => element.textContent);
+    }, selector);
+  }
+
+  // These are measured from the top left corner of the page, however it's scrolled.
+  boxes(selector) {
+    return this.run(selector => {
+      return [...document.querySelectorAll(selector)].map(element => {
+        const { x, y, width, height } = element.getBoundingClientRect();
+        return { x: x + scrollX, y: y + scrollY, width, height };
+      });
+    }, selector);
+  }
+
+  // The colors in a box that's in view, as rows of numbers such as 0xe59a2b.
+  async pixels(box) {
+    const clip = { scale: 1 };
+    for (const side of ["x", "y", "width", "height"]) clip[side] = Math.round(box[side]);
+    const { data } = await this.send("Page.captureScreenshot", { clip });
+    return this.run(async png => {
+      const bytes = Uint8Array.from(atob(png), character => character.charCodeAt(0));
+      const picture = await createImageBitmap(new Blob([bytes]));
+      const { width, height } = picture;
+      const canvas = new OffscreenCanvas(width, height).getContext("2d");
+      canvas.drawImage(picture, 0, 0);
+      const rgba = new DataView(canvas.getImageData(0, 0, width, height).data.buffer);
+      const colorAt = (x, y) => rgba.getUint32(4 * (y * width + x)) >>> 8;
+      return Array.from({ length: height }, (_, y) => {
+        return Array.from({ length: width }, (_, x) => colorAt(x, y));
+      });
+    }, data);
+  }
+}
