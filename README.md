@@ -95,6 +95,8 @@ aren't checked against the halls that were dealt, so a consistent edit by hand i
 - What can really be seen, from the pixels of the built page on a wide screen and a phone, in one
   hall. That's test/on_screen.mjs, which `stet test --scripts` runs.
   - A ledger's colors are those of the key, and the two differ.
+  - Two seconds into tea, just those who are waiting can be seen, and each stands still where the
+    race will find them. The walk itself isn't checked.
 - A click or a tap anywhere on a lane joins that line.
 - The page's timer, its saving and the notice of a lost diary. A browser that's killed can lose its
   last minute of picks.

@@ -5,6 +5,7 @@ import assert from "node:assert/strict";
 import { withPage } from "./support/browser.mjs";
 
 const diary = `{"seed":1,"entries":[]}`;
+const waiting = ["245552", "1111112", "5666", "4515324"];
 
 // The color of each block that the middle row of a box passes through. The seams between blocks
 // are a pixel or two wide.
@@ -42,11 +43,55 @@ async function checkLedgerAgainstKey(page) {
   );
 }
 
+// Each petitioner who can be seen in a line, from left to right.
+async function peopleSeen(page, desk) {
+  const [room] = await page.boxes(`.desk-${desk} .room`);
+  const everyone = `.desk-${desk} .petitioner`;
+  const robes = await page.boxes(`${everyone} .robe`);
+  const people = [];
+  for (const [index, scrolls] of (await page.texts(`${everyone} .scroll-count`)).entries()) {
+    const columns = await page.columnsShowing(`:nth-child(${index + 1} of ${everyone})`, room);
+    if (columns.length > 0) people.push({ index, scrolls, robe: robes[index] });
+  }
+
+  return people.sort((first, second) => first.robe.x - second.robe.x);
+}
+
+async function checkLinesAtTea(page) {
+  assert.equal(await page.countMoving(".petitioner"), 0, "everyone stands still at tea");
+  const lines = [];
+  for (const desk of waiting.keys()) lines.push(await peopleSeen(page, desk));
+  assert.deepEqual(
+    lines.map(line => line.map(person => person.scrolls).join("")),
+    waiting,
+    "the people who can be seen at tea are those who are waiting, in order",
+  );
+  return lines;
+}
+
+async function checkNobodyHasMoved(page, linesAtTea) {
+  for (const [desk, line] of linesAtTea.entries()) {
+    const robes = await page.boxes(`.desk-${desk} .petitioner .robe`);
+    for (const { index, robe } of line) {
+      assert.deepEqual(robes[index], robe, "the race starts with everyone where they stood at tea");
+    }
+  }
+}
+
 async function play(page) {
   await page.waitForText("Start watching");
   await page.press("Start watching");
   await page.waitForText("Tea break");
+  assert.notEqual(await page.countMoving(".teacup"), 0, "motion is on");
+  await page.freezeAfter(2000);
+  const linesAtTea = await checkLinesAtTea(page);
   await checkLedgerAgainstKey(page);
+
+  await page.holdTimersAt(".stopwatch strong", "0 min");
+  await page.press("Join Maud’s line");
+  await page.freezeAfter(1000);
+  assert.deepEqual(await page.texts(".stopwatch strong"), Array(4).fill("0 min"));
+  await checkNobodyHasMoved(page, linesAtTea);
 }
 
 setTimeout(() => assert.fail("the page stopped getting anywhere"), 300_000).unref();

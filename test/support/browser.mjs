@@ -53,6 +53,18 @@ function launch(profile) {
   return { send, hear, exited: once(chromium, "exit") };
 }
 
+// This runs in the page, before its own code. A timer waits for as long as `heldAt` is on show, so
+// even a slow machine can look at one exact minute.
+function letTimersBeHeld() {
+  const start = setTimeout;
+  const isHeld = () => document.querySelector(heldAt.selector)?.textContent === heldAt.text;
+  window.heldAt = null;
+  window.setTimeout = (callback, delay) => start(async () => {
+    if (heldAt) do await new Promise(requestAnimationFrame); while (isHeld());
+    callback();
+  }, delay);
+}
+
 // Runs `steps` on the page, with motion on and `diary` saved.
 export async function withPage({ width, height, diary }, steps) {
   const server = await serve(process.env.SITE);
@@ -64,7 +76,7 @@ export async function withPage({ width, height, diary }, steps) {
     const page = new Page((method, params) => browser.send(method, params, sessionId));
     const screen = { width, height, deviceScaleFactor: 1, mobile: false };
     const motion = { name: "prefers-reduced-motion", value: "no-preference" };
-    const source = `localStorage.diary = ${JSON.stringify(diary)}`;
+    const source = `localStorage.diary = ${JSON.stringify(diary)}; (${letTimersBeHeld})()`;
     await page.send("Page.enable");
     await page.send("Emulation.setDeviceMetricsOverride", screen);
     await page.send("Emulation.setEmulatedMedia", { features: [motion] });
@@ -100,6 +112,29 @@ class Page {
     return this.run(async text => {
       while (!document.body.textContent.includes(text)) await new Promise(requestAnimationFrame);
     }, text);
+  }
+
+  holdTimersAt(selector, text) {
+    return this.run(moment => void (heldAt = moment), { selector, text });
+  }
+
+  // Lets this much time pass on the screen, and then stops whatever is moving where it is.
+  freezeAfter(milliseconds) {
+    return this.run(async milliseconds => {
+      const nextFrame = () => new Promise(requestAnimationFrame);
+      const end = (await nextFrame()) + milliseconds;
+      while ((await nextFrame()) < end);
+      for (const animation of document.getAnimations()) animation.pause();
+      await Promise.all(document.getAnimations().map(animation => animation.ready));
+    }, milliseconds);
+  }
+
+  // How many of the matches have an animation or a transition that's under way or yet to begin.
+  countMoving(selector) {
+    return this.run(selector => {
+      const elements = [...document.querySelectorAll(selector)];
+      return elements.filter(element => element.getAnimations({ subtree: true }).length > 0).length;
+    }, selector);
   }
 
   press(label) {
@@ -142,5 +177,18 @@ class Page {
         return Array.from({ length: width }, (_, x) => colorAt(x, y));
       });
     }, data);
+  }
+
+  // The columns of a box in which any match can be seen, which are those that change when the
+  // matches are hidden. Nothing in the box may be moving.
+  async columnsShowing(selector, box) {
+    const setVisibility = (selector, value) => {
+      for (const element of document.querySelectorAll(selector)) element.style.visibility = value;
+    };
+    const shown = await this.pixels(box);
+    await this.run(setVisibility, selector, "hidden");
+    const hidden = await this.pixels(box);
+    await this.run(setVisibility, selector, "");
+    return [...shown[0].keys()].filter(x => shown.some((row, y) => row[x] !== hidden[y][x]));
   }
 }
