@@ -97,6 +97,8 @@ aren't checked against the halls that were dealt, so a consistent edit by hand i
   - A ledger's colors are those of the key, and the two differ.
   - Two seconds into tea, just those who are waiting can be seen, and each stands still where the
     race will find them. The walk itself isn't checked.
+  - Ledgers are blank before watching starts, and at minutes 0 and 10 of the race each trail shows
+    just the minutes that have passed.
 - A click or a tap anywhere on a lane joins that line.
 - The page's timer, its saving and the notice of a lost diary. A browser that's killed can lose its
   last minute of picks.

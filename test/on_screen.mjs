@@ -6,6 +6,7 @@ import { withPage } from "./support/browser.mjs";
 
 const diary = `{"seed":1,"entries":[]}`;
 const waiting = ["245552", "1111112", "5666", "4515324"];
+const longestWait = 62;
 
 // The color of each block that the middle row of a box passes through. The seams between blocks
 // are a pixel or two wide.
@@ -78,10 +79,37 @@ async function checkNobodyHasMoved(page, linesAtTea) {
   }
 }
 
+async function checkLedgersAreBlank(page) {
+  const cards = await page.boxes(".clerk");
+  assert.equal(cards.length, 4);
+  for (const card of cards) {
+    const columns = await page.columnsShowing(".ledger", card);
+    assert.deepEqual(columns, [], "no ledger shows anything before the doors open");
+  }
+}
+
+// A trail's whole width stands for the longest wait, and a seam or rounding may take a pixel or two.
+async function checkTrailsEndAt(page, minute) {
+  assert.deepEqual(await page.texts(".stopwatch strong"), Array(4).fill(`${minute} min`));
+  const trails = await page.boxes(".trail");
+  assert.equal(trails.length, 4);
+  for (const trail of trails) {
+    const columns = await page.columnsShowing(".trail", trail);
+    const reach = (columns.at(-1) ?? -1) + 1;
+    const expected = (trail.width * minute) / longestWait;
+    assert.ok(
+      Math.abs(reach - expected) <= 2,
+      `at minute ${minute}, a trail is uncovered for ${reach} pixels, and not ${expected}`,
+    );
+  }
+}
+
 async function play(page) {
-  await page.waitForText("Start watching");
+  await page.waitForText(".actions button", "Start watching");
+  await checkLedgersAreBlank(page);
+
   await page.press("Start watching");
-  await page.waitForText("Tea break");
+  await page.waitForText("h2", "Tea break. Pick your line!");
   assert.notEqual(await page.countMoving(".teacup"), 0, "motion is on");
   await page.freezeAfter(2000);
   const linesAtTea = await checkLinesAtTea(page);
@@ -90,8 +118,13 @@ async function play(page) {
   await page.holdTimersAt(".stopwatch strong", "0 min");
   await page.press("Join Maud’s line");
   await page.freezeAfter(1000);
-  assert.deepEqual(await page.texts(".stopwatch strong"), Array(4).fill("0 min"));
+  await checkTrailsEndAt(page, 0);
   await checkNobodyHasMoved(page, linesAtTea);
+
+  await page.holdTimersAt(".stopwatch strong", "10 min");
+  await page.waitForText(".stopwatch strong", "10 min");
+  await page.freezeAfter(500);
+  await checkTrailsEndAt(page, 10);
 }
 
 setTimeout(() => assert.fail("the page stopped getting anywhere"), 300_000).unref();

@@ -108,10 +108,11 @@ class Page {
     return result.value;
   }
 
-  waitForText(text) {
-    return this.run(async text => {
-      while (!document.body.textContent.includes(text)) await new Promise(requestAnimationFrame);
-    }, text);
+  waitForText(selector, text) {
+    return this.run(async (selector, text) => {
+      const isShown = () => document.querySelector(selector)?.textContent === text;
+      while (!isShown()) await new Promise(requestAnimationFrame);
+    }, selector, text);
   }
 
   holdTimersAt(selector, text) {
