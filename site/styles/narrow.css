@@ -3,7 +3,7 @@
 @media (width < 62rem) {
   .hall {
     /* This is the masthead, the announcement, the gaps between lanes and a little to spare. */
-    --surround: 10rem;
+    --surround: 10.25rem;
     --card: 2.4rem;
     --floor: 0.8rem;
     --picture: calc((100dvh - var(--surround)) / 4 - var(--card) - var(--floor));
