@@ -85,6 +85,8 @@ aren't checked against the halls that were dealt, so a consistent edit by hand i
 
 - The dealer finds a hall, with a short preview and a last shuffle that stands out. No desk is the
   lucky one, and no afternoon of a term favors a kind of line.
+- A guesser's chances after eight afternoons, by trying all 65,536 ways to pick. The later figures
+  were worked out once, and have no test.
 - All that the page draws and says. Three whole terms are played from only what's on the screen, and
   every title, piece of advice and gauge of the report is read back.
 - The longest line at tea is wholly in view with the player behind it, and each scroll count is
@@ -92,6 +94,7 @@ aren't checked against the halls that were dealt, so a consistent edit by hand i
   That's tried in Chromium on one hall, in nine windows from 320 to 1920 pixels wide.
 - All four clerks are in view in the preview, at tea and in the race. That's tried in 30 windows from
   390 by 664 up, most of them with a touch screen too, with the browser's text at its usual size.
+  So is the return to the top after a scrolled result or report, in fewer windows.
 - What can really be seen, from the pixels of the built page on a wide screen and a phone, in one
   hall. That's test/on_screen.mjs, which `stet test --scripts` runs.
   - A ledger's colors are those of the key, and the two differ.
@@ -109,4 +112,5 @@ aren't checked against the halls that were dealt, so a consistent edit by hand i
 ## Stet's parts
 
 The page uses the look, icons, tabs and dialog. It leaves extra/data_table, since the report is bars
-and has no table, and shortcuts, toasts and tooltips, since it has only a few labeled buttons.
+and has no table, and shortcuts and tooltips, since it has only a few labeled buttons. It leaves toasts,
+since the notice of a lost diary has to go when watching starts, and the page can't take a toast back.
