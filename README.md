@@ -15,6 +15,11 @@ These must always hold:
 - If you always take one kind of line for eight afternoons or more, and it wins at most half of
   them, you're told clearly of that habit and of no other.
 - On a phone, you can see all four clerks work without scrolling.
+- Nothing that you do in practice or looking back changes your diary, or the afternoon that's waiting
+  for you.
+- A term is judged on its own afternoons alone, and the terms' figures add up to those of All
+  afternoons.
+- A practice hall is as fair as a real one.
 
 **Habits.** A kind's *excess* is how many more times you followed it than it won. After n afternoons,
 from eight on, a habit is named when the largest excess is at least √n ("may overweight"), and it's
@@ -22,13 +27,34 @@ clear from √(2n). Old diaries are judged the same way. Someone who only guesse
 habit 11% of the time after eight afternoons, and of a clear one 2% of the time. The chance is
 highest after nine, at 16%. It's 11% after sixteen, and about 5% after 400.
 
+**Terms.** Afternoons 1 to 8 are Term 1, and so on. The report lists each term that has a pick, newest
+first, and shows one of them or All afternoons. The Report tab and Read your report open on the latest
+finished term, or else on Term 1. An unfinished term has no title. A gauge is red only for a kind that
+the title on show names.
+
+**A running race.** Until its race ends in this tab, an afternoon doesn't count as played anywhere in
+the report. Those that another tab plays meanwhile do count, each in its own term.
+
+**Looking back.** A term's report lists its afternoons, and Look back shows one's result as it ended.
+A saved afternoon whose winner or waits disagree with its hall still counts, but has no Look back.
+
+**Practice.** A gauge's Practice deals four fresh halls, by the rules of a real one. Each kind wins
+one, in shuffled order, and where the practiced kind doesn't win, it comes second, alone or tied. The
+fourth result gives your right picks, your minutes lost and how often that kind misled you.
+
+**The real afternoon waits** through a practice or a look back, to the minute, unless another tab
+plays or erases it. Back to the report returns to the term that you left, and the Report tab or a
+reload ends either one too. Start over in another tab ends a look back and shows the hall, but a
+practice goes on whatever other tabs do.
+
 **Winners.** Each kind of line wins twice a term, so that a bad habit can't have a lucky term. The
 price is that a player who keeps count can know the eighth winner's kind.
 
 **What's in view.** In a window of at least 390 by 664, the preview, tea and the race need no
 scrolling to see the four clerks with their ledgers, lines and Join buttons, the announcement's
-heading, and its buttons or countdown. The page goes back to its top when watching starts, and on
-coming back from the report. The key, the result and smaller windows may need scrolling.
+heading, and its buttons or countdown. That holds in practice too. The page goes back to its top when
+watching starts, and on coming back from the report. The key, the result and smaller windows may need
+scrolling. The report never scrolls sideways on a phone.
 
 **A lost diary.** If the page opens on a saved diary that can't be read, it says so, and a new one
 begins. The notice goes when watching starts, or when another tab saves a diary that can be read.
