@@ -41,6 +41,8 @@ pub fn minutes_lost(entries: [Entry]) -> Int { entries.sum(entry => entry.minute
 // A player who isn't leaning is sharp if three picks in four were right, and otherwise scattered.
 pub type Verdict = too_early | leaning(lures: List<Lure>, is_strong: Bool) | sharp | scattered
 
+pub fn Verdict.names(self, lure: Lure) -> Bool { self is :leaning(lures, _) and lures.has(lure) }
+
 pub fn verdict(entries: [Entry]) -> Verdict {
   claim (result == :too_early) == (entries.size < 8)
 

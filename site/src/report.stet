@@ -87,7 +87,7 @@ view Verdict() {
 view Gauge(followed: Lure) {
   live reliance = habits.reliance_on(followed, game.entries)
 
-  <section class="gauge" class.over={@reliance.excess() > 0}>
+  <section class="gauge" class.over={habits.verdict(game.entries).names(followed)}>
     <header>
       <h3>{portrait(followed).heading}</h3>
       <span class="cost">"Cost you {@reliance.minutes_lost} min"</span>

@@ -144,6 +144,20 @@ test "a player with no habit is a reader or a wanderer, by how often they were r
   expect verdict_shown(term_of([0, 1, 2, 1, 0, 2, 3, 3])) == wanderer
 }
 
+test "a gauge is red only for a kind that the title names" {
+  // Fewest heads is taken more often than it wins in each of these.
+  for (picks, red) in [
+    ([0, 0, 1, 0, 0, 3, 2, 1], 0),
+    ([0, 0, 0, 1, 0, 2, 3, 3], 0),
+    ([0, 0, 1, 0, 0, 0, 2, 3], 1),
+  ] {
+    expect open_report(term_of(picks)).count(css(".over")) == red
+  }
+
+  expect open_report(term_of([0, 0, 0, 0, 0, 0, 0])).count(css(".over")) == 0
+  expect open_report(term_of([0, 0, 0, 1, 1, 1, 1, 1])).texts(css(".over h3")) == ["Scroll count"]
+}
+
 test "seven afternoons earn no title" {
   expect verdict_shown(term_of([0, 0, 0, 0, 0, 0, 0]))
     == ["The court is still watching you", "Play 1 more afternoon to earn your title."]
