@@ -1,0 +1,118 @@
+// Which afternoons a report speaks of. Terms count from 0, as afternoons do.
+import ./dealer { afternoons_per_term }
+import ./diary { Entry }
+import ./habits { count_right, minutes_lost, reliance_on }
+import ./lure { Lure }
+
+pub data Played { number: Size, entry: Entry }
+
+// A pick is saved as its race begins, so the afternoon that's `racing` is left out, or the report
+// would give its result away. That needn't be the last one, since another tab may have played on.
+pub fn played(entries: [Entry], racing: Size?) -> List<Played> {
+  claim every one in result {
+    one.number < entries.size and one.entry == entries[one.number] and racing != one.number
+  }
+
+  claim every number in 0..entries.size {
+    racing == number or any one in result { one.number == number }
+  }
+
+  claim every at in 1..result.size { result[at - 1].number < result[at].number }
+
+  List
+    .filled_by(entries.size, number => Played { number, entry: entries[number] })
+    .filter(one => racing != one.number)
+}
+
+pub fn entries_of(afternoons: [Played]) -> List<Entry> { afternoons.map(one => one.entry) }
+
+pub data Term { index: Size, afternoons: List<Played> }
+
+// Returns each term that has a pick, newest first.
+pub fn terms_of(afternoons: [Played]) -> List<Term> {
+  // A term has all of its own afternoons, in order, and no others.
+  claim every term in result {
+    not term.afternoons.is_empty()
+      and term.afternoons == afternoons.filter(one => one.number / 8 == term.index)
+  }
+
+  claim every one in afternoons {
+    any term in result { term.index == one.number / 8 }
+  }
+
+  claim every at in 1..result.size { result[at - 1].index > result[at].index }
+
+  by_term(afternoons)
+    .map((index, own) => Term { index, afternoons: own })
+    .sorted_by(term => -term.index)
+}
+
+fn by_term(afternoons: [Played]) -> Map<Size, List<Played>> { afternoons.group_by(term_index) }
+
+fn term_index(one: Played) -> Size { one.number / afternoons_per_term }
+
+// Whatever is summed over the afternoons, the terms' sums add up to that of them all.
+proof fn any_sum_adds_up(afternoons: [Played], figure: fn(Entry) -> Int) {
+  claim terms_of(afternoons).sum(term => entries_of(term.afternoons).sum(figure))
+    == entries_of(afternoons).sum(figure)
+
+  sum_by_groups(afternoons, term_index, by_term(afternoons), one => figure(one.entry))
+  spec groups = by_term(afternoons)
+  spec unsorted = groups.map((index, own) => Term { index, afternoons: own })
+  prove is_permutation(terms_of(afternoons), unsorted)
+  permutation_sum(terms_of(afternoons), unsorted, term => entries_of(term.afternoons).sum(figure))
+  prove entries_of(afternoons).sum(figure) == afternoons.sum(one => figure(one.entry))
+  prove every term in unsorted {
+    entries_of(term.afternoons).sum(figure) == term.afternoons.sum(one => figure(one.entry))
+  }
+
+  prove unsorted.sum(term => entries_of(term.afternoons).sum(figure))
+    == unsorted.sum(term => term.afternoons.sum(one => figure(one.entry)))
+  prove unsorted.sum(term => term.afternoons.sum(one => figure(one.entry)))
+    == groups.entry_list().sum(group => group.value.sum(one => figure(one.entry)))
+}
+
+// Every figure of All afternoons is the sum of that figure over the terms.
+pub proof fn the_terms_add_up(afternoons: [Played], lure: Lure) {
+  spec terms = terms_of(afternoons)
+  spec all = entries_of(afternoons)
+  claim terms.sum(term => entries_of(term.afternoons).size) == all.size
+  claim terms.sum(term => count_right(entries_of(term.afternoons))) == count_right(all)
+  claim terms.sum(term => minutes_lost(entries_of(term.afternoons))) == minutes_lost(all)
+  claim terms.sum(term => reliance_on(lure, entries_of(term.afternoons)).followed)
+    == reliance_on(lure, all).followed
+  claim terms.sum(term => reliance_on(lure, entries_of(term.afternoons)).won)
+    == reliance_on(lure, all).won
+  claim terms.sum(term => reliance_on(lure, entries_of(term.afternoons)).minutes_lost)
+    == reliance_on(lure, all).minutes_lost
+
+  any_sum_adds_up(afternoons, _ => 1)
+  any_sum_adds_up(afternoons, entry => if entry.is_right() { 1 } else { 0 })
+  any_sum_adds_up(afternoons, entry => entry.minutes_lost())
+  any_sum_adds_up(afternoons, entry => if entry.followed == lure { 1 } else { 0 })
+  any_sum_adds_up(afternoons, entry => if entry.winner == lure { 1 } else { 0 })
+  any_sum_adds_up(afternoons, entry => if entry.followed == lure {
+    entry.minutes_lost()
+  } else {
+    0
+  })
+}
+
+pub type Scope = term(index: Size) | all_afternoons
+
+pub fn Scope.select(self, afternoons: [Played]) -> List<Played> {
+  claim match self {
+    :term(index) => result == afternoons.filter(one => one.number / 8 == index)
+    :all_afternoons => result == afternoons
+  }
+
+  match self {
+    :term(index) => afternoons.filter(one => term_index(one) == index)
+    :all_afternoons => afternoons.list()
+  }
+}
+
+// The report opens on the latest finished term, or else on the first. `terms` has the newest first.
+pub fn opening_scope(terms: [Term]) -> Scope {
+  :term(terms.first_where(term => term.afternoons.size == afternoons_per_term)?.index else 0)
+}
