@@ -4,6 +4,7 @@ import ./afternoon { Afternoon }
 import ./dealer
 import ./diary { Date, Diary, Entry }
 import ./hall { Desk }
+import ./terms
 
 const preview_minute = 520ms
 const whole_race = 7s
@@ -21,6 +22,10 @@ live saved = storage.slot("diary", @blank_diary, on.outside_change: follow_other
 pub live entries = @saved.value.entries
 pub var date = @saved.value.next_date()
 pub var today = afternoon_on(@date)
+
+// These are the afternoons that the report may speak of.
+live racing = if @today.phase is :racing(_, _) { some(@date.number) } else { none }
+pub live reportable = terms.played(@entries, @racing)
 
 // The player is told of a diary that couldn't be read as the page opened, until they start watching
 // or another tab replaces it.

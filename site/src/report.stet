@@ -1,9 +1,11 @@
 // The report on the player's habits.
 import widgets/dialog
 import ./dealer { afternoons_per_term }
+import ./diary { Entry }
 import ./game
 import ./habits
 import ./lure { Lure }
+import ./terms
 
 table Portrait | heading: Str        | title: Str              | advice: Str {
   heads        | "Head count"        | "Counter of Heads"      | "A short line can hide a lot of reading."
@@ -20,17 +22,19 @@ table portrait(followed: Lure) -> Portrait {
 }
 
 pub view Report() {
+  live entries = terms.entries_of(game.reportable)
+
   <article class="report light">
-    <Verdict/>
-    if not game.entries.is_empty() {
+    <Verdict entries={@entries}/>
+    if not @entries.is_empty() {
       <dl class="stats">
         <div>
           <dt>"Quickest line picked"</dt>
-          <dd>"{habits.count_right(game.entries)} of {game.entries.size}"</dd>
+          <dd>"{habits.count_right(@entries)} of {@entries.size}"</dd>
         </div>
-        <div><dt>"Lost to your ghosts"</dt><dd>"{habits.minutes_lost(game.entries)} min"</dd></div>
+        <div><dt>"Lost to your ghosts"</dt><dd>"{habits.minutes_lost(@entries)} min"</dd></div>
       </dl>
-      for followed in Lure.all { <Gauge followed={followed}/> }
+      for followed in Lure.all { <Gauge followed={followed} entries={@entries}/> }
     }
     <p class="muted">
       "Every hall has one line with the fewest heads, one with the fewest scrolls, one that moved last and a dark horse with none of those. Each wins twice in a term of eight afternoons. To follow one more often than it wins is to overweight it."
@@ -56,12 +60,12 @@ pub view Report() {
   </article>
 }
 
-view Verdict() {
-  match habits.verdict(game.entries) {
+view Verdict(entries: [Entry]) {
+  match habits.verdict(entries) {
     :too_early => {
       <h2>"The court is still watching you"</h2>
       <p>
-        "Play {(afternoons_per_term - game.entries.size).with_noun("more afternoon", "more afternoons")} to earn your title."
+        "Play {(afternoons_per_term - entries.size).with_noun("more afternoon", "more afternoons")} to earn your title."
       </p>
     }
     :leaning(lures, is_strong) => {
@@ -84,25 +88,25 @@ view Verdict() {
   }
 }
 
-view Gauge(followed: Lure) {
-  live reliance = habits.reliance_on(followed, game.entries)
+view Gauge(followed: Lure, entries: [Entry]) {
+  live reliance = habits.reliance_on(followed, entries)
 
-  <section class="gauge" class.over={habits.verdict(game.entries).names(followed)}>
+  <section class="gauge" class.over={habits.verdict(entries).names(followed)}>
     <header>
       <h3>{portrait(followed).heading}</h3>
       <span class="cost">"Cost you {@reliance.minutes_lost} min"</span>
     </header>
-    <Bar class="followed" label="You followed it" count={@reliance.followed}/>
-    <Bar label="It was quickest" count={@reliance.won}/>
+    <Bar class="followed" label="You followed it" count={@reliance.followed} total={entries.size}/>
+    <Bar label="It was quickest" count={@reliance.won} total={entries.size}/>
   </section>
 }
 
-view Bar(label: Str, count: Int, ...p) {
+view Bar(label: Str, count: Int, total: Int, ...p) {
   <p ...>
     <span>{label}</span>
-    <svg viewBox="0 0 {game.entries.size} 1" preserveAspectRatio="none" aria-hidden="true">
+    <svg viewBox="0 0 {total} 1" preserveAspectRatio="none" aria-hidden="true">
       <rect width={count} height="1"/>
     </svg>
-    <b>"{count} of {game.entries.size}"</b>
+    <b>"{count} of {total}"</b>
   </p>
 }

@@ -52,6 +52,25 @@ test "the clerks wait while the report is open" {
   expect tab.is_visible("Tea in 27 min")
 }
 
+test "the report doesn't give away a race that's still running" {
+  tab = open_at_tea()
+  tab.click("Join Tancred’s line")
+  wait(2s)
+  stopwatches = tab.texts(css(".stopwatch strong"))
+  expect stopwatches == List.filled(4, "17 min")
+  tab.click("Report")
+  wait(1m)
+  expect tab.is_visible("Play 8 more afternoons to earn your title.")
+  expect tab.count(css(".stats, .gauge, table")) == 0
+  tab.click("Back to the hall")
+  expect tab.texts(css(".stopwatch strong")) == stopwatches
+
+  // The race ends either by running its course or by a reload.
+  if each(false, true) { tab.reload() } else { wait(6s) }
+  tab.click("Report")
+  expect tab.texts(css(".stats dd")) == ["0 of 1", "13 min"]
+}
+
 test "starting over asks first" {
   tab = open_game(entries: term_of([0, 1]))
   tab.click("Report")
