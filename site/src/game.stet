@@ -4,7 +4,7 @@ import ./afternoon { Afternoon }
 import ./dealer
 import ./diary { Date, Diary, Entry }
 import ./hall { Desk }
-import ./terms
+import ./terms { Scope }
 
 const preview_minute = 520ms
 const whole_race = 7s
@@ -26,6 +26,8 @@ pub var today = afternoon_on(@date)
 // These are the afternoons that the report may speak of.
 live racing = if @today.phase is :racing(_, _) { some(@date.number) } else { none }
 pub live reportable = terms.played(@entries, @racing)
+pub live listed_terms = terms.terms_of(@reportable)
+pub var scope = Scope.term(0)
 
 // The player is told of a diary that couldn't be read as the page opened, until they start watching
 // or another tab replaces it.
@@ -76,7 +78,18 @@ pub fn begin_next_afternoon() {
   watch()
 }
 
-pub fn show(wanted: Screen) { @screen = wanted }
+pub fn show(wanted: Screen) {
+  match wanted {
+    :hall => @screen = :hall
+    :report => show_report(terms.opening_scope(@listed_terms))
+  }
+}
+
+pub fn show_report(wanted: Scope) {
+  @screen = :report
+  @scope = wanted
+  scroll_to_top()
+}
 
 pub fn return_to_hall() {
   if @today.phase is :settled(_) { turn_to_next_date() }
@@ -94,6 +107,9 @@ pub fn start_over() {
 fn follow_other_tab() {
   next = @saved.value.next_date()
   if next.seed != @date.seed or (@today.chosen() is none and next != @date) { turn_to_next_date() }
+
+  // Nor can an erased term be reported on.
+  if @scope.select(@reportable).is_empty() { @scope = terms.opening_scope(@listed_terms) }
 }
 
 fn turn_to_next_date() {
@@ -101,7 +117,7 @@ fn turn_to_next_date() {
   @today = afternoon_on(@date)
 }
 
-// All four clerks are in view from there.
+// All four clerks are in view from there, and so is the report's title.
 fn scroll_to_top() { Window.scroll("html", 0, 0) }
 
 fn afternoon_on(day: Date) -> Afternoon { Afternoon(dealer.deal(day.seed, day.number)) }

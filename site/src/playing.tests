@@ -6,7 +6,7 @@
 //   Tancred  1         2       1 1 2 5     5 6 6 6               4×1 + 23×2 = 50        fewest heads
 //   Ysolde   2         2       2 3 2 2     4 5 1 5 3 2 4         7×2 + 24×2 = 62        moved last
 import json
-import test_tabs { BrowserTab, open_tab, wait }
+import test_tabs { BrowserTab, css, open_tab, wait }
 import ./diary { Diary, Entry }
 
 pub fn open_game(entries: List<Entry> = [], seed: u32 = 1) -> BrowserTab {
@@ -21,4 +21,15 @@ pub fn open_at_tea(entries: List<Entry> = []) -> BrowserTab {
   tab.click("Start watching")
   wait(16s)
   tab
+}
+
+pub fn open_report(entries: List<Entry>) -> BrowserTab {
+  tab = open_game(entries: entries)
+  tab.click("Report")
+  tab
+}
+
+// What the report is on, its title, its two figures and its red gauges.
+pub fn findings(tab: BrowserTab) -> List<Text> {
+  tab.texts(css(".scope, .report h2, .stats dd, .over h3"))
 }

@@ -5,6 +5,7 @@ import ./diary { Entry }
 import ./game
 import ./habits
 import ./lure { Lure }
+import ./term_list { TermList }
 import ./terms
 
 table Portrait | heading: Str        | title: Str              | advice: Str {
@@ -21,10 +22,57 @@ table portrait(followed: Lure) -> Portrait {
   :dark_horse     => :horse
 }
 
-pub view Report() {
-  live entries = terms.entries_of(game.reportable)
+pub fn title_for(entries: [Entry]) -> Text? {
+  match habits.verdict(entries) {
+    :too_early => none
+    :leaning(lures, _) => lures.map(one => "{portrait(one).title}").join(" and ")
+    :sharp => "Reader of Clerks"
+    :scattered => "Wanderer of the Hall"
+  }
+}
 
-  <article class="report light">
+pub view Report() {
+  <div class="parchment light">
+    <Findings/>
+    <div class="margin">
+      if not game.listed_terms.is_empty() {
+        <TermList
+          on.choose={
+            Window.focus("findings")
+            game.show_report(value)
+          }
+        />
+      }
+      <p class="muted">
+        "Every hall has one line with the fewest heads, one with the fewest scrolls, one that moved last and a dark horse with none of those. Each wins twice in a term of eight afternoons. To follow one more often than it wins is to overweight it."
+      </p>
+      <footer class="row">
+        <button class="primary" on.click={game.return_to_hall()}>"Back to the hall"</button>
+        if not game.entries.is_empty() {
+          <button
+            on.click={
+              if await dialog.confirm(
+                "Erase all your afternoons?",
+                accept: "Erase",
+                is_destructive: true,
+              ) {
+                game.start_over()
+              }
+            }
+          >
+            "Start over"
+          </button>
+        }
+      </footer>
+    </div>
+  </div>
+}
+
+view Findings() {
+  live entries = terms.entries_of(game.scope.select(game.reportable))
+
+  <article id="findings" class="report" tabindex="-1" aria-labelledby="scope">
+    <div id="scope" class="scope">{game.scope.label()}</div>
     <Verdict entries={@entries}/>
     if not @entries.is_empty() {
       <dl class="stats">
@@ -36,55 +84,25 @@ pub view Report() {
       </dl>
       for followed in Lure.all { <Gauge followed={followed} entries={@entries}/> }
     }
-    <p class="muted">
-      "Every hall has one line with the fewest heads, one with the fewest scrolls, one that moved last and a dark horse with none of those. Each wins twice in a term of eight afternoons. To follow one more often than it wins is to overweight it."
-    </p>
-    <footer class="row">
-      <button class="primary" on.click={game.return_to_hall()}>"Back to the hall"</button>
-      if not game.entries.is_empty() {
-        <button
-          on.click={
-            if await dialog.confirm(
-              "Erase all your afternoons?",
-              accept: "Erase",
-              is_destructive: true,
-            ) {
-              game.start_over()
-            }
-          }
-        >
-          "Start over"
-        </button>
-      }
-    </footer>
   </article>
 }
 
 view Verdict(entries: [Entry]) {
+  <h2>{title_for(entries) else "The court is still watching you"}</h2>
   match habits.verdict(entries) {
-    :too_early => {
-      <h2>"The court is still watching you"</h2>
-      <p>
-        "Play {(afternoons_per_term - entries.size).with_noun("more afternoon", "more afternoons")} to earn your title."
-      </p>
-    }
+    :too_early => <p>
+      "Play {(afternoons_per_term - entries.size).with_noun("more afternoon", "more afternoons")} to earn your title."
+    </p>
     :leaning(lures, is_strong) => {
-      <h2>{lures.map(one => "{portrait(one).title}").join(" and ")}</h2>
       strength = if is_strong { "clearly" } else { "may" }
       for one in lures {
         <p>"You {strength} overweight {one.line}. {portrait(one).advice}"</p>
       }
     }
-    :sharp => {
-      <h2>"Reader of Clerks"</h2>
-      <p>"You’re hard to fool, and no shortcut has a hold on you."</p>
-    }
-    :scattered => {
-      <h2>"Wanderer of the Hall"</h2>
-      <p>
-        "No habit stands out yet. Weigh heads for a chatty clerk, and scrolls for a slow reader."
-      </p>
-    }
+    :sharp => <p>"You’re hard to fool, and no shortcut has a hold on you."</p>
+    :scattered => <p>
+      "No habit stands out yet. Weigh heads for a chatty clerk, and scrolls for a slow reader."
+    </p>
   }
 }
 

@@ -1,19 +1,19 @@
 import test_tabs { BrowserTab, css, wait }
 import ./diary { Entry }
-import ./playing { open_at_tea, open_game }
+import ./playing { open_at_tea, open_game, open_report }
 import ./samples { term_of }
 
 with test_tabs
 
-fn open_report(entries: List<Entry>) -> BrowserTab {
-  tab = open_game(entries: entries)
-  tab.click("Report")
+fn report_on_all(entries: List<Entry>) -> BrowserTab {
+  tab = open_report(entries)
+  tab.click("All afternoons")
   tab
 }
 
-// The title, and each sentence under it.
+// The title of All afternoons, and each sentence under it.
 fn verdict_shown(entries: List<Entry>) -> List<Text> {
-  open_report(entries).texts(css(".report > h2, .report > p:not(.muted)"))
+  report_on_all(entries).texts(css(".report > h2, .report > p:not(.muted)"))
 }
 
 test "the eighth afternoon leads to a report of all eight" {
@@ -182,9 +182,9 @@ test "seven afternoons earn no title" {
     == ["The court is still watching you", "Play 1 more afternoon to earn your title."]
 }
 
-test "the report covers every term, and each gauge has its own figures" {
+test "All afternoons covers every term, and each gauge has its own figures" {
   // Movement is overweighted in the first term, and heads in the second and over all.
-  tab = open_report(term_of([2, 2, 1, 0, 2, 2, 3, 1]) + term_of([0, 0, 0, 0, 0, 0, 0]))
+  tab = report_on_all(term_of([2, 2, 1, 0, 2, 2, 3, 1]) + term_of([0, 0, 0, 0, 0, 0, 0]))
   expect tab.texts(css(".report h2")) == ["Counter of Heads"]
   expect tab.texts(css(".stats dt, .stats dd"))
     == ["Quickest line picked", "6 of 15", "Lost to your ghosts", "90 min"]
@@ -203,7 +203,7 @@ test "the report covers every term, and each gauge has its own figures" {
 
 test "a double click on Back to the hall doesn't pick the line that appears under it" {
   tab = open_at_tea(entries: term_of([0]))
-  lane = tab.bounding_box(css(".desk-3"))
+  lane = tab.bounding_box(css(".desk-1"))
   tab.click("Report")
   expect tab.bounding_box("Back to the hall").overlaps(lane)
   tab.double_click("Back to the hall")

@@ -1,8 +1,9 @@
 // A hall and a diary that have been worked out by hand, for the other tests to share.
 import json
 import ./clerk { Clerk }
+import ./dealer { deal }
 import ./diary { Entry }
-import ./hall { Hall, Line }
+import ./hall { Desk, Hall, Line }
 import ./lure { Lure }
 
 pub fn sample_lines() -> List<Line> {
@@ -55,4 +56,19 @@ pub fn entry_json(followed: Lure, winner: Lure, waited: Int) -> Text {
 // Each pick is a lure's position in `Lure.all`. The winners are 0, 0, 1, 1, 2, 2, 3, 3.
 pub fn term_of(picks: [Int]) -> List<Entry> {
   List.filled_by(picks.size, day => saved_entry(Lure.all[picks[day]], Lure.all[day / 2]))
+}
+
+// The first afternoons of someone who plays the diary whose seed is 1. They take the fewest heads
+// for a term, then the quickest line for a term, and after that the line that moved last.
+pub fn learner(afternoons: Size = 16) -> List<Entry> {
+  List.filled_by(afternoons, number => {
+    hall = deal(1, number)
+    lure = match number / 8 {
+      0 => Lure.fewest_heads
+      1 => hall.lines[hall.quickest].lure
+      else => :moved_last
+    }
+
+    Entry(hall, Desk(hall.lines.find_where(line => line.lure == lure) else never))
+  })
 }

@@ -100,6 +100,13 @@ pub proof fn the_terms_add_up(afternoons: [Played], lure: Lure) {
 
 pub type Scope = term(index: Size) | all_afternoons
 
+pub fn Scope.label(self) -> Text {
+  match self {
+    :term(index) => "Term {index + 1}"
+    :all_afternoons => "All afternoons"
+  }
+}
+
 pub fn Scope.select(self, afternoons: [Played]) -> List<Played> {
   claim match self {
     :term(index) => result == afternoons.filter(one => one.number / 8 == index)

@@ -1,7 +1,9 @@
-/* The report is drawn as an unrolled scroll. */
-.report {
+/* The report is drawn as an unrolled scroll. A wide one has the terms in its margin. */
+.parchment {
   display: grid;
-  gap: 0.9rem;
+  grid-template-columns: minmax(0, 1fr);
+  align-items: start;
+  gap: 1.5rem 2.5rem;
   max-width: 46rem;
   margin: 1.25rem auto;
   padding: 1.5rem clamp(1rem, 4vw, 2.5rem);
@@ -11,9 +13,17 @@
   color: var(--ink);
 }
 
-.report :is(h2, h3, p, dl) { margin: 0; }
-.report h2 { font: 700 2rem/1.1 var(--font-heading); }
-.report h3 { font: 700 1.15rem var(--font-heading); }
+@media (width >= 62rem) {
+  .parchment:has(.terms) { grid-template-columns: minmax(0, 6fr) minmax(0, 5fr); max-width: 72rem; }
+}
+
+.report, .margin { display: grid; grid-template-columns: minmax(0, 1fr); gap: 0.9rem; }
+.report:focus-visible { outline: none; }
+
+.parchment :is(h2, h3, p, dl) { margin: 0; }
+.parchment h2 { font: 700 2rem/1.1 var(--font-heading); }
+.parchment h3 { font: 700 1.15rem var(--font-heading); }
+.scope { margin-bottom: -0.6rem; color: #7d4d26; font: 700 1.15rem var(--font-heading); }
 
 .gauge header { display: flex; align-items: baseline; justify-content: space-between; }
 .gauge p { display: grid; grid-template-columns: 7rem 1fr 4.2rem; align-items: center; gap: 0.5rem; }
@@ -22,3 +32,15 @@
 .gauge .followed svg { fill: #34579c; }
 .gauge.over .followed svg { fill: var(--loss); }
 .cost { color: var(--faded-ink); }
+
+/* The tables are written on the parchment, and close enough to fit a phone. */
+.parchment tr { --row-background: var(--cream); }
+.parchment :is(th, td) { min-width: 0; padding-inline: 0 0.6rem; border-color: #dcc59c; background: var(--cream); }
+.parchment :is(th, td):last-child { padding-inline: 0.4rem 0; }
+.parchment button.small { background: var(--wall); color: var(--ink); }
+.parchment button.small:hover { background: #dcc59c; }
+
+.terms header { display: flex; align-items: center; justify-content: space-between; margin-bottom: 0.5rem; }
+.terms button.choice[aria-current="true"] { background: var(--ink); color: var(--cream); }
+.terms nav { flex-wrap: nowrap; justify-content: center; gap: 0; margin-top: 0.4rem; }
+.terms nav > * { flex: 0 1 2.25rem; min-width: 0; padding-inline: 0; }

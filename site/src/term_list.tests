@@ -1,0 +1,112 @@
+import test_tabs { BrowserTab, css, open_tab, wait }
+import ./diary { Entry }
+import ./playing { findings, open_at_tea, open_game, open_report }
+import ./samples { learner, term_of }
+import ./dealer
+
+with test_tabs
+
+fn listed(tab: BrowserTab) -> List<Text> { tab.texts(css(".terms td")) }
+
+fn chosen(tab: BrowserTab) -> List<Text> { tab.texts(css(`.terms .choice[aria-current="true"]`)) }
+
+const counts_heads =
+  "overweight the line with the fewest heads. A short line can hide a lot of reading."
+
+test "a habit that's been outgrown stays in its own term" {
+  tab = open_at_tea(entries: learner(afternoons: 15))
+  tab.click(css(".desk-{dealer.deal(1, 15).quickest} .join"))
+  tab.click("Skip")
+  tab.click("Read your report")
+  expect findings(tab) == ["Term 2", "Reader of Clerks", "8 of 8", "0 min"]
+  expect chosen(tab) == ["Term 2"]
+  expect listed(tab) == [
+    "Term 2", "8 of 8", "0 min", "Reader of Clerks",
+    "Term 1", "2 of 8", "95 min", "Counter of Heads",
+  ]
+
+  tab.click("Term 1")
+  expect findings(tab) == ["Term 1", "Counter of Heads", "2 of 8", "95 min", "Head count"]
+  expect tab.is_visible("You clearly {counts_heads}") and chosen(tab) == ["Term 1"]
+  expect tab.texts(css(".followed b")) == ["8 of 8", "0 of 8", "0 of 8", "0 of 8"]
+
+  tab.click("All afternoons")
+  expect findings(tab) == ["All afternoons", "Counter of Heads", "10 of 16", "95 min", "Head count"]
+  expect tab.is_visible("You clearly {counts_heads}") and chosen(tab) == ["All afternoons"]
+
+  tab.click("Hall")
+  tab.click("Report")
+  expect chosen(tab) == ["Term 2"]
+}
+
+test "an unfinished term is listed first, and has no title yet" {
+  tab = open_report(learner(afternoons: 19))
+  expect chosen(tab) == ["Term 2"]
+  expect listed(tab)[..4] == ["Term 3", "1 of 3", "47 min", "No title yet"]
+  tab.click("Term 3")
+  expect findings(tab) == ["Term 3", "The court is still watching you", "1 of 3", "47 min"]
+  expect tab.is_visible("Play 5 more afternoons to earn your title.")
+  tab.click("All afternoons")
+  expect findings(tab)
+    == ["All afternoons", "Counter of Heads", "11 of 19", "142 min", "Head count"]
+  expect tab.is_visible("You may {counts_heads}")
+}
+
+test "with nothing played, the report is on Term 1 and lists no term" {
+  tab = open_report([])
+  expect findings(tab) == ["Term 1", "The court is still watching you"]
+  expect tab.count(css(".terms")) == 0
+}
+
+test "a term isn't finished while its last race runs, even if another tab has played on" {
+  first = open_at_tea(entries: learner(afternoons: 15))
+  first.click(css(".desk-{dealer.deal(1, 15).quickest} .join"))
+  first.click("Report")
+  expect chosen(first) == ["Term 1"]
+
+  second = open_tab("/")
+  second.click("Start watching")
+  wait(16s)
+  second.click(css(".desk-3 .join"))
+  wait(100ms)
+  expect listed(first) == [
+    "Term 3", "1 of 1", "0 min", "No title yet",
+    "Term 2", "7 of 7", "0 min", "No title yet",
+    "Term 1", "2 of 8", "95 min", "Counter of Heads",
+  ]
+
+  first.click("Back to the hall")
+  first.click("Skip")
+  first.click("Read your report")
+  expect findings(first) == ["Term 2", "Reader of Clerks", "8 of 8", "0 min"]
+}
+
+test "a term that another tab erases gives way to Term 1" {
+  first = open_report(learner())
+  second = open_tab("/")
+  for button in ["Report", "Start over", "Erase"] { second.click(button) }
+  wait(100ms)
+  expect findings(first) == ["Term 1", "The court is still watching you"]
+}
+
+fn is_title_in_view(tab: BrowserTab) -> Bool {
+  tab.bounding_boxes(css(".scope, .report h2")).all(box => 0.0 <= box.y <= 664.0 - box.height)
+}
+
+test "a diary of 4,000 afternoons opens on Term 500, and any other can be reached" {
+  set_time_limit(120s)
+  tab = open_game(entries: term_of([0, 0, 0, 0, 1, 1, 1, 1]).repeat(499) + learner(afternoons: 8))
+  tab.resize(390, 664)
+  tab.click("Report")
+  expect findings(tab) == ["Term 500", "Counter of Heads", "2 of 8", "95 min", "Head count"]
+  expect is_title_in_view(tab)
+
+  tab.click(css(".terms nav button", text: "50"))
+  tab.click("Term 1")
+  expect findings(tab) == ["Term 1", "Wanderer of the Hall", "2 of 8", "60 min"]
+  expect is_title_in_view(tab)
+
+  tab.click("All afternoons")
+  expect tab.texts(css(".stats dd")) == ["1000 of 4000", "{499 * 60 + 95} min"]
+  expect is_title_in_view(tab)
+}
