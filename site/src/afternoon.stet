@@ -39,6 +39,11 @@ pub fn Afternoon.new(take hall: Hall) -> Afternoon {
   Afternoon { hall, phase: :closed }
 }
 
+// An afternoon whose race is already over, for looking back at.
+pub fn Afternoon.ended(take hall: Hall, chosen: Desk) -> Afternoon {
+  Afternoon { hall, phase: :settled(chosen) }
+}
+
 pub fn Afternoon.can_join(self) -> Bool { @phase == :choosing }
 
 pub fn Afternoon.is_running(self) -> Bool {

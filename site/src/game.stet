@@ -1,9 +1,8 @@
 // The page's state: the saved diary, the afternoon that's on show, and the clock that drives it.
 import storage
-import ./afternoon { Afternoon }
-import ./dealer
-import ./diary { Date, Diary, Entry }
+import ./diary { Diary }
 import ./hall { Desk }
+import ./stage { Stage }
 import ./terms { Scope }
 
 const preview_minute = 520ms
@@ -20,11 +19,14 @@ var blank_diary = new_diary()
 live saved = storage.slot("diary", @blank_diary, on.outside_change: follow_other_tab())
 
 pub live entries = @saved.value.entries
-pub var date = @saved.value.next_date()
-pub var today = afternoon_on(@date)
+
+var on_stage = Stage(@saved.value.next_date())
+pub live date = @on_stage.date
+pub live shown = @on_stage.shown()
+pub live cast = @on_stage.cast()
 
 // These are the afternoons that the report may speak of.
-live racing = if @today.phase is :racing(_, _) { some(@date.number) } else { none }
+live racing = if @on_stage.today.phase is :racing(_, _) { some(@date.number) } else { none }
 pub live reportable = terms.played(@entries, @racing)
 pub live listed_terms = terms.terms_of(@reportable)
 pub var scope = Scope.term(0)
@@ -35,14 +37,14 @@ var is_loss_news = @saved.is_unreadable
 pub live has_lost_diary = @is_loss_news and @saved.is_unreadable
 
 // How long a palace minute lasts on the screen.
-pub live minute_length = if @today.chosen() is none {
+pub live minute_length = if @shown.chosen() is none {
   preview_minute
 } else {
-  whole_race / @today.hall.longest_wait()
+  whole_race / @shown.hall.longest_wait()
 }
 
 task run_clock {
-  run while @today.is_running() and @screen == :hall
+  run while @shown.is_running() and @screen == :hall
   restart on @minute_length
 
   loop {
@@ -50,28 +52,27 @@ task run_clock {
 
     // A hidden tab gets no frames, so the clerks wait for the player to come back.
     if not Window.is_visible() { _ = await Window.next_frame() }
-    @today.tick()
+    @on_stage.tick()
   }
 }
 
 pub fn watch() {
   @is_loss_news = false
-  @today.watch()
+  @on_stage.watch()
   scroll_to_top()
 }
 
 // The choice is saved at once, so reloading in the middle of a losing race doesn't undo it.
 pub fn join(desk: Desk) {
-  if not @today.join(desk) { return }
-
-  (played_on, entry) = (@date, Entry(@today.hall, desk))
+  entry = @on_stage.join(desk) else return
+  played_on = @date
   is_counted = @saved.change(it => it.record(played_on, entry))
 
   // A tab that was frozen may only now learn that another has played this afternoon.
   if not is_counted { turn_to_next_date() }
 }
 
-pub fn skip() { @today.skip() }
+pub fn skip() { @on_stage.skip() }
 
 pub fn begin_next_afternoon() {
   turn_to_next_date()
@@ -92,7 +93,7 @@ pub fn show_report(wanted: Scope) {
 }
 
 pub fn return_to_hall() {
-  if @today.phase is :settled(_) { turn_to_next_date() }
+  if @on_stage.today.phase is :settled(_) { turn_to_next_date() }
   show(:hall)
   scroll_to_top()
 }
@@ -106,20 +107,17 @@ pub fn start_over() {
 // An afternoon that has been played or erased in another tab can't be played here.
 fn follow_other_tab() {
   next = @saved.value.next_date()
-  if next.seed != @date.seed or (@today.chosen() is none and next != @date) { turn_to_next_date() }
+  if next.seed != @date.seed or (@on_stage.today.chosen() is none and next != @date) {
+    turn_to_next_date()
+  }
 
   // Nor can an erased term be reported on.
   if @scope.select(@reportable).is_empty() { @scope = terms.opening_scope(@listed_terms) }
 }
 
-fn turn_to_next_date() {
-  @date = @saved.value.next_date()
-  @today = afternoon_on(@date)
-}
+fn turn_to_next_date() { @on_stage.turn_to(@saved.value.next_date()) }
 
 // All four clerks are in view from there, and so is the report's title.
 fn scroll_to_top() { Window.scroll("html", 0, 0) }
-
-fn afternoon_on(day: Date) -> Afternoon { Afternoon(dealer.deal(day.seed, day.number)) }
 
 fn new_diary() -> Diary { Diary { seed: u32(Random.below(1 << 32)) } }

@@ -1,6 +1,8 @@
 import json
 import random
 import test_tabs { BrowserTab, css, open_blank_tab, open_tab, wait }
+import ./dealer
+import ./diary { Entry }
 import ./playing { open_at_tea, open_game }
 import ./samples { entry_json, term_of }
 

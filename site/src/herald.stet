@@ -8,14 +8,14 @@ import ./hall { Desk }
 
 pub view Herald() {
   <div class="herald">
-    <PalaceClock minutes={game.today.preview_minute() + game.today.race_minute()}/>
+    <PalaceClock minutes={game.shown.preview_minute() + game.shown.race_minute()}/>
     <div class="announcement" role="status"><Announcement/></div>
     <div class="actions"><Actions/></div>
   </div>
 }
 
 view Announcement() {
-  match game.today.phase {
+  match game.shown.phase {
     :closed => {
       <h2>"Always in the wrong line?"</h2>
       <p>
@@ -34,7 +34,7 @@ view Announcement() {
       <p>"The clerks will all start again together. Whose line will be cleared first?"</p>
     }
     :racing(chosen, _) => {
-      <h2>"You join {clerk_name(game.date.number, chosen)}’s line"</h2>
+      <h2>"You join {clerk_name(game.cast, chosen)}’s line"</h2>
       <p>"Your ghosts try the other three."</p>
     }
     :settled(chosen) => <Outcome chosen={chosen}/>
@@ -42,8 +42,8 @@ view Announcement() {
 }
 
 view Outcome(chosen: Desk) {
-  live entry = Entry(game.today.hall, chosen)
-  live winner = clerk_name(game.date.number, game.today.hall.quickest)
+  live entry = Entry(game.shown.hall, chosen)
+  live winner = clerk_name(game.cast, game.shown.hall.quickest)
 
   if @entry.is_right() {
     <h2 class="won">"You picked the quickest line!"</h2>
@@ -55,20 +55,20 @@ view Outcome(chosen: Desk) {
 }
 
 view Actions() {
-  match game.today.phase {
+  match game.shown.phase {
     :closed => <button class="primary" on.click={game.watch()}>
       <Icon name={icons.play}/>"Start watching"
     </button>
     :watching(minute) | :rewatching(minute) => {
-      if game.today.phase is :rewatching(_) { <button on.click={game.skip()}>"Skip"</button> }
-      <p class="countdown">"Tea in {game.today.hall.preview_minutes() - minute} min"</p>
+      if game.shown.phase is :rewatching(_) { <button on.click={game.skip()}>"Skip"</button> }
+      <p class="countdown">"Tea in {game.shown.hall.preview_minutes() - minute} min"</p>
     }
     :choosing => <button on.click={game.watch()}>
       <Icon name={icons.rotate_ccw}/>"Watch again"
     </button>
     // Both buttons keep their places, so a double click on Skip doesn't skip the result too.
     :racing(_, _) | :settled(_) => {
-      is_racing = game.today.is_running()
+      is_racing = game.shown.is_running()
       ends_term = (game.date.number + 1) % afternoons_per_term == 0
       <button class="skip" disabled={not is_racing} on.click={game.skip()}>"Skip"</button>
       <button

@@ -9,12 +9,12 @@ import ./tape { Tape, TapeLegend }
 pub view Lanes() {
   <div
     class="play"
-    class.running={game.today.is_running()}
-    class.hurried={game.today.chosen() is not none}
+    class.running={game.shown.is_running()}
+    class.hurried={game.shown.chosen() is not none}
     style.--minute="{game.minute_length.ms()}ms"
   >
     <Herald/>
-    <div class="hall light" key={game.date}>
+    <div class="hall light" key={game.shown.hall}>
       for desk in 0..line_count { <Lane desk={desk}/> }
     </div>
     <TapeLegend/>
@@ -22,36 +22,36 @@ pub view Lanes() {
 }
 
 view Lane(desk: Desk) {
-  live line = game.today.hall.lines[desk]
-  live name = clerk_name(game.date.number, desk)
+  live line = game.shown.hall.lines[desk]
+  live name = clerk_name(game.cast, desk)
 
   <section
     class="lane desk-{desk}"
-    class.chosen={game.today.chosen() == desk}
+    class.chosen={game.shown.chosen() == desk}
     aria-label="{@name}’s line"
   >
     <ClerkCard name={@name} line={@line}/>
     <div class="room">
-      <Scene afternoon={game.today} number={game.date.number} desk={desk}/>
+      <Scene afternoon={game.shown} number={game.cast} desk={desk}/>
       <div class="floor">
-        if game.today.chosen() is not none {
+        if game.shown.chosen() is not none {
           <Tape
             class="trail"
             aria-label="Petitions heard after tea"
             clerk={@line.clerk}
             queue={@line.waiting}
-            elapsed={game.today.race_minute()}
-            span={game.today.hall.longest_wait()}
+            elapsed={game.shown.race_minute()}
+            span={game.shown.hall.longest_wait()}
           />
         }
       </div>
     </div>
     <div class="lane-end">
-      if game.today.chosen() is none {
+      if game.shown.chosen() is none {
         <button
           class="join"
           aria-label="Join {@name}’s line"
-          disabled={not game.today.can_join()}
+          disabled={not game.shown.can_join()}
           on.click={game.join(desk)}
         >
           "Join"
@@ -66,7 +66,7 @@ view Lane(desk: Desk) {
 // A clerk's rates are left for the player to work out, until the race is over.
 view ClerkCard(name: Str, line: Line) {
   <div class="clerk">
-    if game.today.phase is :settled(_) {
+    if game.shown.phase is :settled(_) {
       <div class="nameplate"><h3>{name}</h3><span class="lure">{line.lure.label}</span></div>
       <p class="sum">
         <Term class="greeting" count={line.heads()} unit="greetings" rate={line.clerk.greeting}/>
@@ -79,8 +79,8 @@ view ClerkCard(name: Str, line: Line) {
         aria-label="Petitions heard before tea"
         clerk={line.clerk}
         queue={line.heard}
-        elapsed={game.today.preview_minute()}
-        span={game.today.hall.preview_minutes()}
+        elapsed={game.shown.preview_minute()}
+        span={game.shown.hall.preview_minutes()}
       />
     }
   </div>
@@ -91,17 +91,17 @@ view Term(count: Int, unit: Str, rate: Int, ...i) {
 }
 
 view Stopwatch(desk: Desk, wait: Int) {
-  live has_arrived = game.today.has_arrived(desk)
-  live who = if game.today.chosen() == desk { "You" } else { "Ghost" }
+  live has_arrived = game.shown.has_arrived(desk)
+  live who = if game.shown.chosen() == desk { "You" } else { "Ghost" }
 
   <div
     class="stopwatch"
     class.arrived={@has_arrived}
-    class.first={@has_arrived and desk == game.today.hall.quickest}
+    class.first={@has_arrived and desk == game.shown.hall.quickest}
   >
-    <strong>"{min(game.today.race_minute(), wait)} min"</strong>
+    <strong>"{min(game.shown.race_minute(), wait)} min"</strong>
     <span>
-      if @has_arrived { "{@who} · {ordinal(game.today.hall.place(desk))}" } else { {@who} }
+      if @has_arrived { "{@who} · {ordinal(game.shown.hall.place(desk))}" } else { {@who} }
     </span>
   </div>
 }

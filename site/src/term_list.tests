@@ -1,5 +1,4 @@
 import test_tabs { BrowserTab, css, open_tab, wait }
-import ./diary { Entry }
 import ./playing { findings, open_at_tea, open_game, open_report }
 import ./samples { learner, term_of }
 import ./dealer

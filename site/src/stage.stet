@@ -1,0 +1,96 @@
+// What the hall shows: the real afternoon, or a detour that the real one waits for.
+import ./afternoon { Afternoon }
+import ./dealer { deal }
+import ./diary { Date, Entry }
+import ./hall { Desk, line_count }
+
+pub type Purpose = looking_back(date: Date)
+
+pub data Detour { afternoon: Afternoon, purpose: Purpose }
+
+pub type Stage {
+  pub readonly date: Date,
+  pub readonly today: Afternoon,
+  pub readonly detour: Detour?,
+}
+  // Beginning a detour, ending it and all that's done in it leave the real afternoon as it was.
+  // Only the diary moves it on. This holds for any method that's added later too.
+  claim every method except [turn_to] {
+    if old @detour is not none or @detour is not none {
+      @date == old @date and @today == old @today
+    }
+  }
+
+pub fn Stage.new(date: Date) -> Stage {
+  Stage { date, today: Afternoon(deal(date.seed, date.number)), detour: none }
+}
+
+pub fn Stage.turn_to(edit self, date: Date) {
+  claim @detour == old @detour
+
+  self = Stage { ..Stage(date), detour: @detour }
+}
+
+pub fn Stage.shown(self) -> read Afternoon {
+  if @detour is some(detour) { detour.afternoon } else { @today }
+}
+
+// The afternoon whose names and clothes are on show.
+pub fn Stage.cast(self) -> Size {
+  match @detour?.purpose {
+    none => @date.number
+    some(:looking_back(date)) => date.number
+  }
+}
+
+pub fn Stage.watch(edit self) {
+  if edit @detour is some(detour) { detour.afternoon.watch() } else { @today.watch() }
+}
+
+pub fn Stage.tick(edit self) {
+  if edit @detour is some(detour) { detour.afternoon.tick() } else { @today.tick() }
+}
+
+pub fn Stage.skip(edit self) {
+  if edit @detour is some(detour) { detour.afternoon.skip() } else { @today.skip() }
+}
+
+// Returns the entry to save, which only a real pick has.
+pub fn Stage.join(edit self, desk: Desk) -> Entry? {
+  claim (result is not none) == (old @detour is none and old @today.can_join())
+  claim if result is some(entry) {
+    entry == Entry(@today.hall, desk) and @today.chosen() == desk
+  }
+
+  if edit @detour is some(detour) {
+    _ = detour.afternoon.join(desk)
+    return none
+  }
+
+  if @today.join(desk) { Entry(@today.hall, desk) } else { none }
+}
+
+// Returns how a saved afternoon ended, or none if its entry disagrees with its hall.
+pub fn result_of(date: Date, entry: Entry) -> Afternoon? {
+  spec dealt = deal(date.seed, date.number)
+  claim (result is none) == every desk: Desk { Entry(dealt, desk) != entry }
+  claim if result is some(past) {
+    past.hall == dealt and past.phase is :settled(desk) and Entry(dealt, desk) == entry
+  }
+
+  hall = deal(date.seed, date.number)
+  for desk in 0..line_count {
+    if Entry(hall, desk) == entry { return Afternoon.ended(hall, desk) }
+  }
+
+  none
+}
+
+// Returns false if there's no result to show.
+pub fn Stage.look_back(edit self, date: Date, entry: Entry) -> Bool {
+  afternoon = result_of(date, entry) else return false
+  @detour = Detour { afternoon, purpose: :looking_back(date) }
+  true
+}
+
+pub fn Stage.end_detour(edit self) { @detour = none }

@@ -1,0 +1,38 @@
+import ./samples { learner, saved_entry }
+
+const third = Date { seed: 1, number: 2 }
+
+test "a saved afternoon ends again just as it did when it was played" (
+  seed: u32,
+  number: u16,
+  desk: Desk,
+) {
+  date = Date { seed, number }
+  var stage = Stage(date)
+  stage.watch()
+  while stage.today.is_running() { stage.tick() }
+  entry = stage.join(desk) else panic("it's tea")
+  while stage.today.is_running() { stage.tick() }
+  expect result_of(date, entry) == stage.today
+}
+
+test "an entry that its hall couldn't have given has no result" {
+  expect result_of(third, learner()[2]) is not none
+  expect result_of(third, learner()[3]) is none
+  expect result_of(third, saved_entry(:fewest_heads, :dark_horse)) is none
+}
+
+test "the real afternoon waits through a look back" {
+  var stage = Stage(Date { seed: 1, number: 16 })
+  stage.watch()
+  for _ in 0..each(5, 40) { stage.tick() }
+  left = copy stage
+
+  expect stage.look_back(third, learner()[2])
+  stage.watch()
+  stage.tick()
+  expect stage.join(3) is none
+  expect stage.shown().phase == :settled(0) and stage.cast() == 2
+  stage.end_detour()
+  expect stage == left
+}
