@@ -10,12 +10,10 @@ claim before game.start_over() { dialog.confirm returned true }
 claim never uses Storage.set except [game.start_over, game.join]
 
 view Page() {
-  live term_end = (game.date.number / afternoons_per_term + 1) * afternoons_per_term
-
   <div class="palace dark">
     <header class="masthead">
       <h1>"Pick the Quicker Line"</h1>
-      <span>"Afternoon {game.date.number + 1} of {@term_end}"</span>
+      <span><Occasion/></span>
       <tabs.Tabs
         id="screens"
         aria-label="Screens"
@@ -36,4 +34,13 @@ view Page() {
     </main>
     <dialog.ConfirmDialog/>
   </div>
+}
+
+view Occasion() {
+  live term_end = (game.date.number / afternoons_per_term + 1) * afternoons_per_term
+
+  match game.detour {
+    none => "Afternoon {game.date.number + 1} of {@term_end}"
+    some(:looking_back(date)) => "Looking back at afternoon {date.number + 1}"
+  }
 }

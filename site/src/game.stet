@@ -1,6 +1,6 @@
 // The page's state: the saved diary, the afternoon that's on show, and the clock that drives it.
 import storage
-import ./diary { Diary }
+import ./diary { Date, Diary }
 import ./hall { Desk }
 import ./stage { Stage }
 import ./terms { Scope }
@@ -24,6 +24,7 @@ var on_stage = Stage(@saved.value.next_date())
 pub live date = @on_stage.date
 pub live shown = @on_stage.shown()
 pub live cast = @on_stage.cast()
+pub live detour = @on_stage.detour?.purpose
 
 // These are the afternoons that the report may speak of.
 live racing = if @on_stage.today.phase is :racing(_, _) { some(@date.number) } else { none }
@@ -87,15 +88,25 @@ pub fn show(wanted: Screen) {
 }
 
 pub fn show_report(wanted: Scope) {
+  @on_stage.end_detour()
   @screen = :report
   @scope = wanted
   scroll_to_top()
 }
 
+pub fn return_to_report() { show_report(@scope) }
+
+pub fn can_look_back(number: Size) -> Bool {
+  stage.result_of(date_of(number), @entries[number]) is not none
+}
+
+pub fn look_back(number: Size) {
+  if @on_stage.look_back(date_of(number), @entries[number]) { enter_hall() }
+}
+
 pub fn return_to_hall() {
   if @on_stage.today.phase is :settled(_) { turn_to_next_date() }
-  show(:hall)
-  scroll_to_top()
+  enter_hall()
 }
 
 pub fn start_over() {
@@ -111,11 +122,24 @@ fn follow_other_tab() {
     turn_to_next_date()
   }
 
-  // Nor can an erased term be reported on.
+  // Nor can an erased afternoon be looked back at, or an erased term reported on.
+  if @detour is some(:looking_back(past))
+      and (past.seed != next.seed or past.number >= next.number) {
+    @on_stage.end_detour()
+    enter_hall()
+  }
+
   if @scope.select(@reportable).is_empty() { @scope = terms.opening_scope(@listed_terms) }
 }
 
 fn turn_to_next_date() { @on_stage.turn_to(@saved.value.next_date()) }
+
+fn date_of(number: Size) -> Date { Date { seed: @saved.value.seed, number } }
+
+fn enter_hall() {
+  show(:hall)
+  scroll_to_top()
+}
 
 // All four clerks are in view from there, and so is the report's title.
 fn scroll_to_top() { Window.scroll("html", 0, 0) }

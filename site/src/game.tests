@@ -1,9 +1,9 @@
 import json
 import random
-import test_tabs { BrowserTab, css, open_blank_tab, open_tab, wait }
+import test_tabs { BrowserTab, css, open_tab, wait }
 import ./dealer
 import ./diary { Entry }
-import ./playing { open_at_tea, open_game }
+import ./playing { erase_in, open_at_tea, open_game, open_on }
 import ./samples { entry_json, term_of }
 
 with test_tabs
@@ -55,13 +55,6 @@ test "a diary that can't be read gives way to a new one" {
 
 const loss_notice = "Your saved afternoons couldn’t be read, so a new diary begins."
 const torn_diary = `{"seed":1,"entries":[{"followed"`
-
-fn open_on(text: Str) -> BrowserTab {
-  tab = open_blank_tab()
-  tab.store(:local, "diary", text)
-  tab.visit("/")
-  tab
-}
 
 test "a lost diary is announced until watching starts, and its text is kept" {
   old_text = each(torn_diary, "", "null", `{"seed":-1}`)
@@ -137,12 +130,6 @@ test "a diary with a right pick that lost time is set aside, and isn't reported"
 
 fn saved_diary(tab: BrowserTab) -> Diary {
   json.try_decode<Diary>(tab.stored(:local, "diary") else "") else panic("a diary is saved")
-}
-
-fn erase_in(tab: BrowserTab) {
-  tab.click("Report")
-  tab.click("Start over")
-  tab.click("Erase")
 }
 
 fn queues(tab: BrowserTab) -> List<Text> { tab.texts(css(".scroll-count")) }

@@ -66,21 +66,31 @@ view Actions() {
     :choosing => <button on.click={game.watch()}>
       <Icon name={icons.rotate_ccw}/>"Watch again"
     </button>
-    // Both buttons keep their places, so a double click on Skip doesn't skip the result too.
-    :racing(_, _) | :settled(_) => {
-      is_racing = game.shown.is_running()
-      ends_term = (game.date.number + 1) % afternoons_per_term == 0
-      <button class="skip" disabled={not is_racing} on.click={game.skip()}>"Skip"</button>
-      <button
+    :racing(_, _) | :settled(_) => match game.detour {
+      none if (game.date.number + 1) % afternoons_per_term == 0 => <Onward
+        label="Read your report"
+        on.go={game.show(:report)}
+      />
+      none => <Onward label="Next afternoon" on.go={game.begin_next_afternoon()}/>
+      some(:looking_back(_)) => <button
         class="primary"
-        disabled={is_racing}
-        autofocus={not is_racing}
-        on.click={if ends_term { game.show(:report) } else { game.begin_next_afternoon() }}
+        autofocus
+        on.click={game.return_to_report()}
       >
-        if ends_term { "Read your report" } else { "Next afternoon" }
+        "Back to the report"
       </button>
     }
   }
+}
+
+// Both buttons keep their places, so a double click on Skip doesn't skip the result too.
+view Onward(label: Str, on.go) {
+  live is_racing = game.shown.is_running()
+
+  <button class="skip" disabled={not @is_racing} on.click={game.skip()}>"Skip"</button>
+  <button class="primary" disabled={@is_racing} autofocus={not @is_racing} on.click={on.go()}>
+    {label}
+  </button>
 }
 
 // The doors open at one o'clock.

@@ -6,13 +6,20 @@
 //   Tancred  1         2       1 1 2 5     5 6 6 6               4×1 + 23×2 = 50        fewest heads
 //   Ysolde   2         2       2 3 2 2     4 5 1 5 3 2 4         7×2 + 24×2 = 62        moved last
 import json
-import test_tabs { BrowserTab, css, open_tab, wait }
+import test_tabs { BrowserTab, css, open_blank_tab, open_tab, wait }
 import ./diary { Diary, Entry }
 
 pub fn open_game(entries: List<Entry> = [], seed: u32 = 1) -> BrowserTab {
   tab = open_tab("/")
   tab.store(:local, "diary", json.encode(Diary { seed, entries }))
   tab.reload()
+  tab
+}
+
+pub fn open_on(text: Str) -> BrowserTab {
+  tab = open_blank_tab()
+  tab.store(:local, "diary", text)
+  tab.visit("/")
   tab
 }
 
@@ -32,4 +39,10 @@ pub fn open_report(entries: List<Entry>) -> BrowserTab {
 // What the report is on, its title, its two figures and its red gauges.
 pub fn findings(tab: BrowserTab) -> List<Text> {
   tab.texts(css(".scope, .report h2, .stats dd, .over h3"))
+}
+
+pub fn erase_in(tab: BrowserTab) {
+  tab.click("Report")
+  tab.click("Start over")
+  tab.click("Erase")
 }

@@ -1,5 +1,6 @@
 // The report on the player's habits.
 import widgets/dialog
+import ./afternoon_list { AfternoonList }
 import ./dealer { afternoons_per_term }
 import ./diary { Entry }
 import ./game
@@ -69,7 +70,8 @@ pub view Report() {
 }
 
 view Findings() {
-  live entries = terms.entries_of(game.scope.select(game.reportable))
+  live afternoons = game.scope.select(game.reportable)
+  live entries = terms.entries_of(@afternoons)
 
   <article id="findings" class="report" tabindex="-1" aria-labelledby="scope">
     <div id="scope" class="scope">{game.scope.label()}</div>
@@ -83,6 +85,7 @@ view Findings() {
         <div><dt>"Lost to your ghosts"</dt><dd>"{habits.minutes_lost(@entries)} min"</dd></div>
       </dl>
       for followed in Lure.all { <Gauge followed={followed} entries={@entries}/> }
+      if game.scope is :term(_) { <AfternoonList afternoons={@afternoons}/> }
     }
   </article>
 }

@@ -1,5 +1,5 @@
 import test_tabs { BrowserTab, css, open_tab, wait }
-import ./playing { findings, open_at_tea, open_game, open_report }
+import ./playing { erase_in, findings, open_at_tea, open_game, open_report }
 import ./samples { learner, term_of }
 import ./dealer
 
@@ -82,8 +82,7 @@ test "a term isn't finished while its last race runs, even if another tab has pl
 
 test "a term that another tab erases gives way to Term 1" {
   first = open_report(learner())
-  second = open_tab("/")
-  for button in ["Report", "Start over", "Erase"] { second.click(button) }
+  erase_in(open_tab("/"))
   wait(100ms)
   expect findings(first) == ["Term 1", "The court is still watching you"]
 }

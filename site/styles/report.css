@@ -40,6 +40,11 @@
 .parchment button.small { background: var(--wall); color: var(--ink); }
 .parchment button.small:hover { background: #dcc59c; }
 
+@media (width < 24rem) {
+  .parchment :is(th, td) { padding-inline: 0 0.3rem; font-size: 0.8rem; }
+  .parchment td button.small { padding-inline: 0.35rem; }
+}
+
 .terms header { display: flex; align-items: center; justify-content: space-between; margin-bottom: 0.5rem; }
 .terms button.choice[aria-current="true"] { background: var(--ink); color: var(--cream); }
 .terms nav { flex-wrap: nowrap; justify-content: center; gap: 0; margin-top: 0.4rem; }
