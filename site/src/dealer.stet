@@ -27,6 +27,19 @@ const staff: List<Clerk> = [
   Clerk { greeting: 1, per_scroll: 4 },
 ]
 
+// A Hall is always fair. Besides that, each line fits the picture and is quick enough to tempt.
+spec fn keeps_dealers_rules(hall: Hall) -> Bool {
+  every line in hall.lines {
+    3 <= line.waiting.size <= 7 and line.wait() <= 2 * hall.lines[hall.quickest].wait()
+  }
+}
+
+spec fn is_first_or_second(lure: Lure, hall: Hall) -> Bool {
+  every line in hall.lines {
+    line.lure != lure or hall.lines.count(other => other.wait() < line.wait()) <= 1
+  }
+}
+
 // Returns the hall for an afternoon, which counts from 0. The same seed always deals the same one.
 pub fn deal(seed: Int, afternoon: Size) -> Hall {
   claim result.lines[result.quickest].lure
@@ -36,6 +49,43 @@ pub fn deal(seed: Int, afternoon: Size) -> Hall {
   winner = winners(seed, afternoon / afternoons_per_term)[afternoon % afternoons_per_term]
   var rng = random.stream(seed, 2 * afternoon)
   hall_won_by(winner, edit rng)
+}
+
+// Returns the halls for practicing against one lure. They come from the same source as real ones.
+pub fn deal_practice(seed: u64, practiced: Lure) -> List<Hall> {
+  // Each kind of line wins one hall.
+  claim result.size == 4
+  claim every lure: Lure {
+    result.count(hall => hall.lines[hall.quickest].lure == lure) == 1
+  }
+
+  claim every hall in result {
+    keeps_dealers_rules(hall) and is_first_or_second(practiced, hall)
+  }
+
+  var rng = random.new(seed)
+  var order = Lure.all.list()
+  rng.shuffle(edit order)
+
+  var halls = List<Hall>()
+  for round, winner in order {
+    invariant halls.map(hall => hall.lines[hall.quickest].lure) == order[..round]
+
+    halls.push(tempting_hall(winner, practiced, edit rng))
+  }
+
+  halls
+}
+
+fn tempting_hall(winner: Lure, practiced: Lure, edit rng: Rng) -> Hall {
+  claim result.lines[result.quickest].lure == winner
+  claim keeps_dealers_rules(result) and is_first_or_second(practiced, result)
+
+  loop {
+    hall = hall_won_by(winner, edit rng)
+    desk = hall.lines.find_where(line => line.lure == practiced) else never
+    if hall.place(desk) <= 2 { return hall }
+  }
 }
 
 // Each lure wins equally often in a term. So none of them is worth more than a guess, and whoever
@@ -51,6 +101,7 @@ fn winners(seed: Int, term: Size) -> List<Lure> {
 
 fn hall_won_by(winner: Lure, edit rng: Rng) -> Hall {
   claim result.lines[result.quickest].lure == winner
+  claim keeps_dealers_rules(result)
 
   loop {
     hall = Hall.checked(propose_lines(edit rng)) else continue
@@ -62,6 +113,8 @@ fn hall_won_by(winner: Lure, edit rng: Rng) -> Hall {
 }
 
 fn propose_lines(edit rng: Rng) -> List<Line> {
+  claim every line in result { 3 <= line.waiting.size <= 7 }
+
   clerks = rng.sample(staff, line_count)
   fewest_heads = rng.between(3, 4)
   var lines = List<Line>()

@@ -39,3 +39,34 @@ test "no afternoon of a term gives away its winner" {
   lures = List.filled_by(400, term => winners(1, term)[day])
   for lure in Lure.all { expect 70 <= lures.count(winner => winner == lure) <= 130 }
 }
+
+fn winner_of(hall: Hall) -> Lure { hall.lines[hall.quickest].lure }
+
+test "in a practice, each lure wins once, and the practiced one otherwise comes second" (
+  seed: u64,
+  practiced: Lure,
+) {
+  halls = deal_practice(seed, practiced)
+  expect halls.size == 4 and Set.of(halls.map(winner_of)).size == 4
+  for hall in halls {
+    waits = hall.lines.map(line => line.wait()).sorted()
+    line = hall.lines.first_where(line => line.lure == practiced) else never
+    expect line.wait() == waits[if winner_of(hall) == practiced { 0 } else { 1 }]
+
+    // These are what the tests above ask of a real hall.
+    shuffles = hall.lines.map(one => one.moved_at()).sorted()
+    expect shuffles[0] >= 20 and shuffles[3] - shuffles[2] >= 2
+    expect 26 <= hall.preview_minutes() <= 29 and waits[3] <= 2 * waits[0]
+  }
+}
+
+test "no hall of a practice gives away its winner, and no desk is the lucky one" {
+  set_time_limit(120s)
+  practices = List.filled_by(200, seed => deal_practice(u64(seed), Lure.all[seed % 4]))
+  for round in 0..4 {
+    for desk, lure in Lure.all {
+      expect 30 <= practices.count(halls => winner_of(halls[round]) == lure) <= 70
+      expect 30 <= practices.count(halls => halls[round].quickest == desk) <= 70
+    }
+  }
+}
