@@ -14,7 +14,7 @@ fn row_for(one: Played) -> AfternoonRow {
     took: one.entry.followed.label,
     won: one.entry.winner.label,
     lost: "{one.entry.minutes_lost()} min",
-    can_look_back: game.can_look_back(one.number),
+    can_look_back: game.can_look_back(one),
   }
 }
 

@@ -3,6 +3,7 @@ import widgets/tabs
 import ./dealer { afternoons_per_term }
 import ./game { Screen }
 import ./lanes { Lanes }
+import ./practice { halls_per_practice }
 import ./report { Report }
 
 // No handler erases the diary without asking, and nothing else writes to it but a pick.
@@ -42,5 +43,10 @@ view Occasion() {
   match game.detour {
     none => "Afternoon {game.date.number + 1} of {@term_end}"
     some(:looking_back(date)) => "Looking back at afternoon {date.number + 1}"
+    some(:practicing(practice)) => {
+      <span>"Practice {practice.round() + 1} of {halls_per_practice}"</span>
+      " · "
+      <span>{practice.lure.label}</span>
+    }
   }
 }

@@ -1,5 +1,6 @@
 import test_tabs { BrowserTab, becomes_true, css }
-import ./playing { open_at_tea, open_game }
+import ./playing { open_at_tea, open_game, open_report }
+import ./samples { learner }
 
 test "a phone gives each line its whole width" with test_tabs {
   tab = open_at_tea()
@@ -114,4 +115,30 @@ test "whole terms turn out just as a player works out from the screen" with test
   }
 
   expect tab.texts(css(".gauge p:last-child b")) == List.filled(4, "2 of 8")
+}
+
+test "a practice turns out just as a player works out from the screen" with test_tabs {
+  set_time_limit(120s)
+  (gauge, kind) = each(
+    ("Head count", "Fewest heads"),
+    ("Scroll count", "Fewest scrolls"),
+    ("Latest movement", "Moved last"),
+    ("None of the three", "Dark horse"),
+  )
+  tab = open_report(learner(afternoons: 1))
+  tab.click("Practice {gauge}")
+  var picks = List<(Text, Int)>()
+  for round in 0..4 {
+    expect tab.texts(css(".masthead > span")) == ["Practice {round + 1} of 4 · {kind}"]
+    picks.push(play_and_check(tab, round))
+    desk = tab.texts(css(".lure")).find(kind) else never
+    place = tab.texts(css(".stopwatch span"))[desk]
+    expect place.ends_with("1st") or place.ends_with("2nd")
+    if round < 3 { tab.click("Next hall") }
+  }
+
+  (right, lost) = (picks.count(pick => pick.1 == 0), picks.sum(pick => pick.1))
+  misled = picks.count(pick => pick.0 == kind and pick.1 > 0).with_noun("time", "times")
+  expect tab.texts(css(".tally p"))
+    == ["You got {right} of 4 right, and lost {lost} min. {kind} misled you {misled}."]
 }

@@ -2,8 +2,9 @@
 import storage
 import ./diary { Date, Diary }
 import ./hall { Desk }
+import ./lure { Lure }
 import ./stage { Stage }
-import ./terms { Scope }
+import ./terms { Played, Scope }
 
 const preview_minute = 520ms
 const whole_race = 7s
@@ -96,12 +97,23 @@ pub fn show_report(wanted: Scope) {
 
 pub fn return_to_report() { show_report(@scope) }
 
-pub fn can_look_back(number: Size) -> Bool {
-  stage.result_of(date_of(number), @entries[number]) is not none
+pub fn can_look_back(one: Played) -> Bool {
+  stage.result_of(date_of(one.number), one.entry) is not none
 }
 
 pub fn look_back(number: Size) {
   if @on_stage.look_back(date_of(number), @entries[number]) { enter_hall() }
+}
+
+// The halls owe nothing to the diary's seed, so they tell nothing of afternoons to come.
+pub fn begin_practice(lure: Lure) {
+  @on_stage.begin_practice(Random.bytes(8).load_le64(0), lure)
+  enter_hall()
+}
+
+pub fn begin_next_hall() {
+  @on_stage.begin_next_hall()
+  scroll_to_top()
 }
 
 pub fn return_to_hall() {

@@ -3,7 +3,7 @@ import random
 import test_tabs { BrowserTab, css, open_tab, wait }
 import ./dealer
 import ./diary { Entry }
-import ./playing { erase_in, open_at_tea, open_game, open_on }
+import ./playing { erase_in, open_at_tea, open_game, open_on, saved_diary }
 import ./samples { entry_json, term_of }
 
 with test_tabs
@@ -126,10 +126,6 @@ test "a diary with a right pick that lost time is set aside, and isn't reported"
   wait(16s)
   tab.click("Join Maud’s line")
   expect tab.stored(:local, "diary.unread") == damaged
-}
-
-fn saved_diary(tab: BrowserTab) -> Diary {
-  json.try_decode<Diary>(tab.stored(:local, "diary") else "") else panic("a diary is saved")
 }
 
 fn queues(tab: BrowserTab) -> List<Text> { tab.texts(css(".scroll-count")) }

@@ -5,6 +5,7 @@ import ./dealer { afternoons_per_term }
 import ./diary { Entry }
 import ./game
 import ./hall { Desk }
+import ./practice { Practice, halls_per_practice }
 
 pub view Herald() {
   <div class="herald">
@@ -12,6 +13,9 @@ pub view Herald() {
     <div class="announcement" role="status"><Announcement/></div>
     <div class="actions"><Actions/></div>
   </div>
+  if game.detour is some(:practicing(practice)) and practice.is_at_last_hall() {
+    if game.shown.phase is :settled(chosen) { <Tally practice={practice} chosen={chosen}/> }
+  }
 }
 
 view Announcement() {
@@ -79,6 +83,8 @@ view Actions() {
       >
         "Back to the report"
       </button>
+      some(:practicing(practice)) if practice.is_at_last_hall() => <Skip/>
+      some(:practicing(_)) => <Onward label="Next hall" on.go={game.begin_next_hall()}/>
     }
   }
 }
@@ -87,10 +93,37 @@ view Actions() {
 view Onward(label: Str, on.go) {
   live is_racing = game.shown.is_running()
 
-  <button class="skip" disabled={not @is_racing} on.click={game.skip()}>"Skip"</button>
+  <Skip/>
   <button class="primary" disabled={@is_racing} autofocus={not @is_racing} on.click={on.go()}>
     {label}
   </button>
+}
+
+view Skip() {
+  <button class="skip" disabled={not game.shown.is_running()} on.click={game.skip()}>"Skip"</button>
+}
+
+// This follows a practice's last result.
+view Tally(practice: Practice, chosen: Desk) {
+  live score = practice.score(chosen)
+
+  <div class="tally">
+    <p id="tally">
+      "You got {@score.right} of {halls_per_practice} right, and lost {@score.minutes_lost} min. "
+      "{practice.lure.label} misled you {@score.misled.with_noun("time", "times")}."
+    </p>
+    <div class="actions">
+      <button
+        class="primary"
+        autofocus
+        aria-describedby="tally"
+        on.click={game.begin_practice(practice.lure)}
+      >
+        "Practice again"
+      </button>
+      <button on.click={game.return_to_report()}>"Back to the report"</button>
+    </div>
+  </div>
 }
 
 // The doors open at one o'clock.

@@ -46,3 +46,7 @@ pub fn erase_in(tab: BrowserTab) {
   tab.click("Start over")
   tab.click("Erase")
 }
+
+pub fn saved_diary(tab: BrowserTab) -> Diary {
+  json.try_decode<Diary>(tab.stored(:local, "diary") else "") else panic("a diary is saved")
+}

@@ -116,6 +116,13 @@ view Gauge(followed: Lure, entries: [Entry]) {
     <header>
       <h3>{portrait(followed).heading}</h3>
       <span class="cost">"Cost you {@reliance.minutes_lost} min"</span>
+      <button
+        class="small"
+        aria-label="Practice {portrait(followed).heading}"
+        on.click={game.begin_practice(followed)}
+      >
+        "Practice"
+      </button>
     </header>
     <Bar class="followed" label="You followed it" count={@reliance.followed} total={entries.size}/>
     <Bar label="It was quickest" count={@reliance.won} total={entries.size}/>

@@ -3,10 +3,13 @@ import ./afternoon { Afternoon }
 import ./dealer { deal }
 import ./diary { Date, Entry }
 import ./hall { Desk, line_count }
+import ./lure { Lure }
+import ./practice { Practice }
 
-pub type Purpose = looking_back(date: Date)
+pub type Purpose = looking_back(date: Date) | practicing(practice: Practice)
 
-pub data Detour { afternoon: Afternoon, purpose: Purpose }
+// `cast` is the number of the afternoon whose names and clothes it has.
+pub data Detour { afternoon: Afternoon, cast: Size, purpose: Purpose }
 
 pub type Stage {
   pub readonly date: Date,
@@ -36,12 +39,7 @@ pub fn Stage.shown(self) -> read Afternoon {
 }
 
 // The afternoon whose names and clothes are on show.
-pub fn Stage.cast(self) -> Size {
-  match @detour?.purpose {
-    none => @date.number
-    some(:looking_back(date)) => date.number
-  }
-}
+pub fn Stage.cast(self) -> Size { @detour?.cast else @date.number }
 
 pub fn Stage.watch(edit self) {
   if edit @detour is some(detour) { detour.afternoon.watch() } else { @today.watch() }
@@ -89,8 +87,28 @@ pub fn result_of(date: Date, entry: Entry) -> Afternoon? {
 // Returns false if there's no result to show.
 pub fn Stage.look_back(edit self, date: Date, entry: Entry) -> Bool {
   afternoon = result_of(date, entry) else return false
-  @detour = Detour { afternoon, purpose: :looking_back(date) }
+  @detour = Detour { afternoon, cast: date.number, purpose: :looking_back(date) }
   true
+}
+
+// Names come round every eight afternoons. A practice uses the four sets before today's, so that no
+// clerk whom the player is in the middle of watching turns up with another pace.
+pub fn Stage.begin_practice(edit self, seed: u64, lure: Lure) {
+  @detour = practice_hall(Practice(seed, lure), @date.number + 4)
+}
+
+// Does nothing unless a practice's race is over, and it has another hall.
+pub fn Stage.begin_next_hall(edit self) {
+  some(Detour { afternoon, cast, purpose: :practicing(so_far) }) = @detour else return
+  :settled(chosen) = afternoon.phase else return
+  var practice = so_far
+  if practice.move_on(chosen) { @detour = practice_hall(practice, cast + 1) }
+}
+
+fn practice_hall(take practice: Practice, cast: Size) -> Detour {
+  var afternoon = Afternoon(practice.hall())
+  afternoon.watch()
+  Detour { afternoon, cast, purpose: :practicing(practice) }
 }
 
 pub fn Stage.end_detour(edit self) { @detour = none }

@@ -36,3 +36,29 @@ test "the real afternoon waits through a look back" {
   stage.end_detour()
   expect stage == left
 }
+
+test "the real afternoon waits through a practice, which gives nothing to save" {
+  // It's left in the preview, at tea or in the race.
+  (minutes, has_joined) = each((5, false), (40, false), (40, true))
+  var stage = Stage(Date { seed: 1, number: 16 })
+  stage.watch()
+  for _ in 0..minutes { stage.tick() }
+  if has_joined { expect stage.join(3) is not none }
+  left = copy stage
+
+  stage.begin_practice(7, :moved_last)
+  for hall in dealer.deal_practice(7, :moved_last) {
+    expect stage.shown().hall == hall and stage.shown().phase == :watching(0)
+    expect stage.cast() % 8 != 16 % 8
+    while stage.shown().is_running() { stage.tick() }
+    expect stage.join(1) is none
+    stage.begin_next_hall()
+    expect stage.shown().phase == :racing(1, 0)
+    stage.skip()
+    stage.begin_next_hall()
+  }
+
+  expect stage.shown().phase == :settled(1)
+  stage.end_detour()
+  expect stage == left
+}

@@ -18,6 +18,20 @@
 .actions .skip:disabled { opacity: 0; }
 .countdown { margin: 0; color: var(--gold); font: 700 1.2rem var(--font-heading); font-variant-numeric: tabular-nums; }
 
+.tally {
+  display: flex;
+  flex-wrap: wrap;
+  align-items: center;
+  justify-content: space-between;
+  gap: 0.5rem 1rem;
+  margin-bottom: 0.6rem;
+  padding: 0.6rem 0.8rem;
+  border-radius: 10px;
+  background: #ffffff14;
+}
+
+.tally p { margin: 0; color: var(--gold); font: 700 1.1rem/1.3 var(--font-heading); }
+
 .clock { width: 3.6rem; stroke: var(--ink); stroke-linecap: round; }
 .clock .face { fill: var(--cream); stroke: var(--gold); stroke-width: 4; }
 

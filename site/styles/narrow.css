@@ -54,6 +54,6 @@
   .announcement h2 { grid-column: 1 / 3; font-size: 1.1rem; line-height: 1.1; }
   .announcement p { grid-column: 2 / 4; margin: 0; font-size: 0.8rem; }
   .clock { grid-area: 2 / 1; width: 2.2rem; }
-  .actions { grid-area: 1 / 3; }
+  .herald .actions { grid-area: 1 / 3; }
   .actions button { padding-inline: 0.7rem; font-size: 0.95rem; }
 }

@@ -25,13 +25,19 @@
 .parchment h3 { font: 700 1.15rem var(--font-heading); }
 .scope { margin-bottom: -0.6rem; color: #7d4d26; font: 700 1.15rem var(--font-heading); }
 
-.gauge header { display: flex; align-items: baseline; justify-content: space-between; }
+.gauge header { display: flex; align-items: baseline; gap: 0.6rem; margin-bottom: 0.2rem; }
 .gauge p { display: grid; grid-template-columns: 7rem 1fr 4.2rem; align-items: center; gap: 0.5rem; }
 .gauge b { text-align: right; }
 .gauge svg { width: 100%; height: 0.8rem; border-radius: 4px; background: var(--wall); fill: #b79a70; }
 .gauge .followed svg { fill: #34579c; }
 .gauge.over .followed svg { fill: var(--loss); }
-.cost { color: var(--faded-ink); }
+.cost { margin-left: auto; text-align: right; color: var(--faded-ink); }
+
+@media (width < 30rem) {
+  .gauge header { display: grid; grid-template-columns: 1fr auto; align-items: center; gap: 0 0.6rem; }
+  .gauge button { grid-area: 1 / 2 / 3; }
+  .cost { margin: 0; text-align: left; }
+}
 
 /* The tables are written on the parchment, and close enough to fit a phone. */
 .parchment tr { --row-background: var(--cream); }
