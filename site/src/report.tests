@@ -1,7 +1,8 @@
-import test_tabs { BrowserTab, css, wait }
-import ./diary { Entry }
-import ./playing { open_at_tea, open_game, open_report }
-import ./samples { term_of }
+import json
+import test_tabs { BrowserTab, css, open_blank_tab, wait }
+import ./diary { Diary, Entry }
+import ./playing { findings, open_at_tea, open_game, open_report }
+import ./samples { learner, term_of }
 
 with test_tabs
 
@@ -208,4 +209,87 @@ test "a double click on Back to the hall doesn't pick the line that appears unde
   expect tab.bounding_box("Back to the hall").overlaps(lane)
   tab.double_click("Back to the hall")
   expect tab.is_visible("Tea break. Pick your line!")
+}
+
+// A table scrolls in a box of its own, and a cell cuts off what spills out of it.
+fn expect_nothing_sideways(tab: BrowserTab, width: Int) {
+  expect not tab.overflows_horizontally(css("html, .parchment, .data-table, td, th, nav"))
+  for box in tab.bounding_boxes(css(".parchment :is(button, table)")) {
+    expect 0.0 <= box.x and box.x + box.width <= F64(width)
+  }
+}
+
+test "the report needs no sideways scrolling on a phone, even with long numbers and titles" {
+  set_time_limit(120s)
+  tab = open_blank_tab()
+  if each(false, true) { tab.add_touch_screen() }
+
+  // The last term names two habits, and only its last afternoon can be looked back at.
+  tied = [Lure.moved_last, :dark_horse].flat_map(
+    lure => List.filled(3, samples.saved_entry(lure, :fewest_heads))
+  )
+  last = Entry(dealer.deal(1, 3999), 0)
+  entries = term_of(List.filled(8, 1)).repeat(499)
+    + tied
+    + [samples.saved_entry(:fewest_heads, :fewest_heads), last]
+  tab.store(:local, "diary", json.encode(Diary { seed: 1, entries }))
+  tab.visit("/")
+  tab.click("Report")
+  expect findings(tab)[1] == "Chaser of Motion and Backer of Dark Horses"
+  for scope in ["Term 500", "All afternoons"] {
+    tab.click(scope)
+    for width in [320, 360, 390, 430] {
+      tab.resize(width, 664)
+      expect_nothing_sideways(tab, width)
+    }
+  }
+}
+
+fn tab_to(tab: BrowserTab, target: Str) {
+  for _ in 0..40 {
+    if tab.is_focused(target) { return }
+    tab.press("tab")
+  }
+
+  expect tab.is_focused(target)
+}
+
+fn press_by_keys(tab: BrowserTab, target: Str) {
+  tab_to(tab, target)
+  tab.press("enter")
+}
+
+test "terms, looking back and practice work from the keyboard" {
+  set_time_limit(120s)
+  tab = open_game(entries: learner() + term_of(List.filled(8, 0)).repeat(10))
+  tab_to(tab, "Hall")
+  tab.press("right")
+  expect findings(tab)[0] == "Term 12"
+  press_by_keys(tab, css(".terms nav button", text: "2"))
+  press_by_keys(tab, "Term 1")
+  expect findings(tab)[0] == "Term 1" and tab.is_focused(css(".report"))
+
+  press_by_keys(tab, "Look back at afternoon 3")
+  expect tab.is_visible("Looking back at afternoon 3") and tab.is_focused("Back to the report")
+  tab.press("enter")
+
+  // The list has opened at the page with the term on show.
+  expect tab.texts(css(`.choice[aria-current="true"]`)) == ["Term 1"]
+  press_by_keys(tab, "All afternoons")
+  press_by_keys(tab, "Practice Head count")
+  for round in 1..=4 {
+    expect tab.is_visible("Practice {round} of 4")
+    wait(16s)
+    press_by_keys(tab, css(".desk-2 .join"))
+    wait(8s)
+    if round < 4 { tab.press("enter") }
+  }
+
+  press_by_keys(tab, "Back to the report")
+  expect findings(tab)[0] == "All afternoons"
+
+  press_by_keys(tab, "Practice Head count")
+  tab_to(tab, "Hall")
+  tab.press("right")
+  expect findings(tab)[0] == "Term 12"
 }

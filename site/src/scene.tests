@@ -2,8 +2,8 @@ import json
 import test_tabs { BoundingBox, BrowserTab, css, open_blank_tab, wait }
 import ./dealer { deal, longest_queue }
 import ./diary { Diary }
-import ./playing { open_at_tea, open_game }
-import ./samples { term_of }
+import ./playing { open_at_tea, open_game, open_report }
+import ./samples { learner, term_of }
 
 with test_tabs
 
@@ -204,4 +204,46 @@ test "the hall is in view on starting, on watching again and on coming back from
   scroll_to_foot(tab)
   tab.click("Back to the hall")
   expect_all_four_in_view(tab, (390, 664), ["Watch again"], ".join")
+}
+
+fn expect_preview_in_view(tab: BrowserTab) {
+  countdown = tab.texts(css(".countdown"))
+  expect countdown.size == 1 and tab.bounding_box(css(".masthead")).y == 0.0
+  expect_all_four_in_view(tab, (390, 664), countdown, ".join")
+}
+
+test "each practice hall begins in view, however far the report or the result was scrolled" {
+  set_time_limit(120s)
+  tab = open_report(learner())
+  tab.resize(390, 664)
+  tab.focus("Practice Head count")
+  for round in 1..=4 {
+    scroll_to_foot(tab)
+    tab.press("enter")
+    expect tab.is_visible("Practice {round} of 4")
+    expect_preview_in_view(tab)
+    wait(16s)
+    expect_all_four_in_view(tab, (390, 664), ["Watch again"], ".join")
+    tab.click(css(".desk-1 .join"))
+    controls: List<Text> = if round < 4 { ["Skip", "Next hall"] } else { ["Skip"] }
+    expect_all_four_in_view(tab, (390, 664), controls, ".stopwatch")
+    wait(8s)
+  }
+
+  expect tab.is_focused("Practice again") and not tab.overflows_horizontally(css("html"))
+  scroll_to_foot(tab)
+  tab.press("enter")
+  expect_preview_in_view(tab)
+}
+
+test "a practice's longer masthead leaves room for all four clerks, on a touch screen too" {
+  set_time_limit(120s)
+  tab = open_blank_tab()
+  tab.add_touch_screen()
+  tab.store(:local, "diary", json.encode(Diary { seed: 1, entries: term_of([0]) }))
+  tab.visit("/")
+  tab.click("Report")
+  tab.click("Practice Scroll count")
+  wait(16s)
+  expect_any_roomy_window_fits(tab, ["Watch again"], ".join")
 }

@@ -47,7 +47,8 @@
 .parchment button.small:hover { background: #dcc59c; }
 
 @media (width < 24rem) {
-  .parchment :is(th, td) { padding-inline: 0 0.3rem; font-size: 0.8rem; }
+  .parchment :is(th, td) { font-size: 0.8rem; }
+  .afternoons :is(th, td) { padding-inline: 0 0.3rem; }
   .parchment td button.small { padding-inline: 0.35rem; }
 }
 
