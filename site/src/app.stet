@@ -5,10 +5,23 @@ import ./game { Screen }
 import ./lanes { Lanes }
 import ./practice { halls_per_practice }
 import ./report { Report }
+import ./stage { Stage }
 
 // No handler erases the diary without asking, and nothing else writes to it but a pick.
 claim before game.start_over() { dialog.confirm returned true }
 claim never uses Storage.set except [game.start_over, game.join]
+
+// A pick is only saved if the stage hands it over, and it hands over none from a detour.
+claim before Storage.set { dialog.confirm returned true or Stage.join returned some(_) }
+
+// Nothing else replaces the real afternoon, so a practice or a look back can't.
+claim never uses Stage.turn_to except [
+  game.join,
+  game.begin_next_afternoon,
+  game.return_to_hall,
+  game.start_over,
+  game.follow_other_tab,
+]
 
 view Page() {
   <div class="palace dark">

@@ -9,7 +9,13 @@ import ./practice { Practice }
 pub type Purpose = looking_back(date: Date) | practicing(practice: Practice)
 
 // `cast` is the number of the afternoon whose names and clothes it has.
-pub data Detour { afternoon: Afternoon, cast: Size, purpose: Purpose }
+pub type Detour { afternoon: Afternoon, cast: Size, pub readonly purpose: Purpose }
+  claim match @purpose {
+    // A past afternoon stays over, so no line can be joined in it.
+    :looking_back(_) => @afternoon.phase is :settled(_)
+    // The hall that's played in a practice is the one that was dealt for that round.
+    :practicing(practice) => @afternoon.hall == practice.halls[practice.picks.size]
+  }
 
 pub type Stage {
   pub readonly date: Date,

@@ -72,8 +72,34 @@ proof fn any_sum_adds_up(afternoons: [Played], figure: fn(Entry) -> Int) {
     == groups.entry_list().sum(group => group.value.sum(one => figure(one.entry)))
 }
 
+// So do their figures, for any figure to which each afternoon adds a share.
+proof fn figure_adds_up(afternoons: [Played], figure: fn([Entry]) -> Int, share: fn(Entry) -> Int) {
+  require every term in terms_of(afternoons) {
+    figure(entries_of(term.afternoons)) == entries_of(term.afternoons).sum(share)
+  }
+
+  require figure(entries_of(afternoons)) == entries_of(afternoons).sum(share)
+  claim terms_of(afternoons).sum(term => figure(entries_of(term.afternoons)))
+    == figure(entries_of(afternoons))
+
+  any_sum_adds_up(afternoons, share)
+  sum_same(
+    terms_of(afternoons),
+    term => figure(entries_of(term.afternoons)),
+    term => entries_of(term.afternoons).sum(share),
+  )
+}
+
 // Every figure of All afternoons is the sum of that figure over the terms.
 pub proof fn the_terms_add_up(afternoons: [Played], lure: Lure) {
+  // This only supposes that each figure can be worked out, without overflowing.
+  require terms_of(afternoons) returns _ and minutes_lost(entries_of(afternoons)) returns _
+  require reliance_on(lure, entries_of(afternoons)) returns _
+  require every term in terms_of(afternoons) {
+    minutes_lost(entries_of(term.afternoons)) returns _
+      and reliance_on(lure, entries_of(term.afternoons)) returns _
+  }
+
   spec terms = terms_of(afternoons)
   spec all = entries_of(afternoons)
   claim terms.sum(term => entries_of(term.afternoons).size) == all.size
@@ -86,16 +112,28 @@ pub proof fn the_terms_add_up(afternoons: [Played], lure: Lure) {
   claim terms.sum(term => reliance_on(lure, entries_of(term.afternoons)).minutes_lost)
     == reliance_on(lure, all).minutes_lost
 
-  any_sum_adds_up(afternoons, _ => 1)
-  any_sum_adds_up(afternoons, entry => if entry.is_right() { 1 } else { 0 })
-  any_sum_adds_up(afternoons, entry => entry.minutes_lost())
-  any_sum_adds_up(afternoons, entry => if entry.followed == lure { 1 } else { 0 })
-  any_sum_adds_up(afternoons, entry => if entry.winner == lure { 1 } else { 0 })
-  any_sum_adds_up(afternoons, entry => if entry.followed == lure {
-    entry.minutes_lost()
-  } else {
-    0
-  })
+  figure_adds_up(afternoons, entries => entries.size, _ => 1)
+  figure_adds_up(
+    afternoons,
+    entries => count_right(entries),
+    entry => if entry.is_right() { 1 } else { 0 },
+  )
+  figure_adds_up(afternoons, entries => minutes_lost(entries), entry => entry.minutes_lost())
+  figure_adds_up(
+    afternoons,
+    entries => reliance_on(lure, entries).followed,
+    entry => if entry.followed == lure { 1 } else { 0 },
+  )
+  figure_adds_up(
+    afternoons,
+    entries => reliance_on(lure, entries).won,
+    entry => if entry.winner == lure { 1 } else { 0 },
+  )
+  figure_adds_up(
+    afternoons,
+    entries => reliance_on(lure, entries).minutes_lost,
+    entry => if entry.followed == lure { entry.minutes_lost() } else { 0 },
+  )
 }
 
 pub type Scope = term(index: Size) | all_afternoons
@@ -122,4 +160,16 @@ pub fn Scope.select(self, afternoons: [Played]) -> List<Played> {
 // The report opens on the latest finished term, or else on the first. `terms` has the newest first.
 pub fn opening_scope(terms: [Term]) -> Scope {
   :term(terms.first_where(term => term.afternoons.size == afternoons_per_term)?.index else 0)
+}
+
+pub proof fn the_latest_finished_term_opens(afternoons: [Played]) {
+  spec terms = terms_of(afternoons)
+  spec finished = terms.filter(term => term.afternoons.size == 8)
+  claim if finished.is_empty() { opening_scope(terms) == :term(0) }
+  claim if not finished.is_empty() {
+    any term in finished {
+      opening_scope(terms) == :term(term.index)
+        and every other in finished { other.index <= term.index }
+    }
+  }
 }
