@@ -60,7 +60,6 @@ proof fn any_sum_adds_up(afternoons: [Played], figure: fn(Entry) -> Int) {
   spec groups = by_term(afternoons)
   spec unsorted = groups.map((index, own) => Term { index, afternoons: own })
   prove is_permutation(terms_of(afternoons), unsorted)
-  permutation_sum(terms_of(afternoons), unsorted, term => entries_of(term.afternoons).sum(figure))
   prove entries_of(afternoons).sum(figure) == afternoons.sum(one => figure(one.entry))
   prove every term in unsorted {
     entries_of(term.afternoons).sum(figure) == term.afternoons.sum(one => figure(one.entry))
@@ -68,8 +67,6 @@ proof fn any_sum_adds_up(afternoons: [Played], figure: fn(Entry) -> Int) {
 
   prove unsorted.sum(term => entries_of(term.afternoons).sum(figure))
     == unsorted.sum(term => term.afternoons.sum(one => figure(one.entry)))
-  prove unsorted.sum(term => term.afternoons.sum(one => figure(one.entry)))
-    == groups.entry_list().sum(group => group.value.sum(one => figure(one.entry)))
 }
 
 // So do their figures, for any figure to which each afternoon adds a share.
@@ -83,11 +80,6 @@ proof fn figure_adds_up(afternoons: [Played], figure: fn([Entry]) -> Int, share:
     == figure(entries_of(afternoons))
 
   any_sum_adds_up(afternoons, share)
-  sum_same(
-    terms_of(afternoons),
-    term => figure(entries_of(term.afternoons)),
-    term => entries_of(term.afternoons).sum(share),
-  )
 }
 
 // Every figure of All afternoons is the sum of that figure over the terms.
