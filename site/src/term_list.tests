@@ -80,11 +80,13 @@ test "a term isn't finished while its last race runs, even if another tab has pl
   expect findings(first) == ["Term 2", "Reader of Clerks", "8 of 8", "0 min"]
 }
 
-test "a term that another tab erases gives way to Term 1" {
+test "a term that another tab erases gives way to Term 1, but All afternoons stays" {
+  (before, after) = each(("Term 2", "Term 1"), ("All afternoons", "All afternoons"))
   first = open_report(learner())
+  first.click(before)
   erase_in(open_tab("/"))
   wait(100ms)
-  expect findings(first) == ["Term 1", "The court is still watching you"]
+  expect findings(first) == [after, "The court is still watching you"]
 }
 
 fn is_title_in_view(tab: BrowserTab) -> Bool {
