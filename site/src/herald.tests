@@ -161,3 +161,14 @@ test "a practice goes on whatever another tab does, and the real afternoon moves
   expect first.is_visible(if is_erased { "Afternoon 1 of 8" } else { "Afternoon 18 of 24" })
   expect first.is_visible("Start watching") and saved_diary(first) == saved
 }
+
+test "random steps from the report never make the page panic or hang" {
+  set_time_limit(120s)
+  tab = open_report(learner(afternoons: 11))
+  for button in each(["Term 2"], ["Look back at afternoon 3"], ["Practice Head count"]) {
+    tab.click(button)
+  }
+
+  tab.run_random_steps(60)
+  expect tab.is_visible("Pick the Quicker Line")
+}
