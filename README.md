@@ -2,8 +2,9 @@
 
 Watch four palace clerks work until tea, then join the line that you expect to clear first. Your
 ghosts join the others, and the afternoon plays out. The report shows how much you rely on head
-count, scroll count and the line that moved last, and after eight afternoons it gives you a title.
-Your picks are kept in your browser.
+count, scroll count and the line that moved last, and each term of eight afternoons earns a title.
+From there you can look back at an afternoon, or practice against a habit. Your picks are kept in
+your browser.
 
 Run `stet run` to serve it. It's written in Stet, whose pages are experimental.
 
@@ -21,34 +22,40 @@ These must always hold:
   afternoons.
 - A practice hall is as fair as a real one.
 
-**Habits.** A kind's *excess* is how many more times you followed it than it won. After n afternoons,
-from eight on, a habit is named when the largest excess is at least √n ("may overweight"), and it's
-clear from √(2n). Old diaries are judged the same way. Someone who only guesses is still told of a
-habit 11% of the time after eight afternoons, and of a clear one 2% of the time. The chance is
-highest after nine, at 16%. It's 11% after sixteen, and about 5% after 400.
+**Habits.** These rules judge a term, or All afternoons, on its own afternoons. A kind's *excess* is
+how many more times you followed it than it won. After n afternoons, from eight on, a habit is named
+when the largest excess is at least √n ("may overweight"), and it's clear from √(2n). Old diaries
+are judged the same way. Someone who only guesses is still told of a habit 11% of the time after
+eight afternoons, and of a clear one 2% of the time. The chance is highest after nine, at 16%. It's
+11% after sixteen, and about 5% after 400.
 
-**Terms.** Afternoons 1 to 8 are Term 1, and so on. The report lists each term that has a pick, newest
-first, and shows one of them or All afternoons. The Report tab and Read your report open on the latest
-finished term, or else on Term 1. An unfinished term has no title. A gauge is red only for a kind that
-the title on show names.
+**Terms.** Afternoons 1 to 8 are Term 1, and so on. The report lists each term that has a pick,
+newest first and ten to a page, and shows one of them or All afternoons. The Report tab and Read
+your report open on the latest finished term, or else on Term 1. An unfinished term has no title. A
+gauge is red only for a kind that the title on show names. If another tab erases the term on show,
+the report goes to Term 1.
 
-**A running race.** Until its race ends in this tab, an afternoon doesn't count as played anywhere in
-the report. Those that another tab plays meanwhile do count, each in its own term.
+**A running race.** Until its race ends in this tab, an afternoon doesn't count as played anywhere
+in the report. Its pick is already saved, so Start over is still offered. Afternoons that another tab
+plays meanwhile do count, each in its own term.
 
 **Looking back.** A term's report lists its afternoons, and Look back shows one's result as it ended.
 A saved afternoon whose winner or waits disagree with its hall still counts, but has no Look back.
 
 **Practice.** A gauge's Practice deals four fresh halls, by the rules of a real one. Each kind wins
-one, in shuffled order, and where the practiced kind doesn't win, it comes second, alone or tied. The
-fourth result gives your right picks, your minutes lost and how often that kind misled you.
+one, in shuffled order, and where the practiced kind doesn't win, it comes second, alone or tied.
+The fourth result gives your right picks, your minutes lost and how often that kind misled you,
+which is how often you took it and lost. A report with no afternoon has no gauges, and so no
+Practice.
 
 **The real afternoon waits** through a practice or a look back, to the minute, unless another tab
 plays or erases it. Back to the report returns to the term that you left, and the Report tab or a
 reload ends either one too. Start over in another tab ends a look back and shows the hall, but a
-practice goes on whatever other tabs do.
+practice goes on whatever other tabs do. Both are shown under the Hall tab.
 
 **Winners.** Each kind of line wins twice a term, so that a bad habit can't have a lucky term. The
-price is that a player who keeps count can know the eighth winner's kind.
+price is that a player who keeps count can know the eighth winner's kind, and the fourth's in a
+practice.
 
 **What's in view.** In a window of at least 390 by 664, the preview, tea and the race need no
 scrolling to see the four clerks with their ledgers, lines and Join buttons, the announcement's
@@ -73,7 +80,9 @@ nothing about a call that panics or never ends.
 - The lines labeled fewest heads, fewest scrolls and moved last really are that, with no ties. They
   are three different lines, and the fourth is the dark horse.
 - Each of those four kinds wins twice in a term of eight afternoons.
-- At tea, each line has three to seven people.
+- At tea, each line has three to seven people, and none takes over twice as long as the best.
+- All of that holds for a practice's four halls too, except that each kind wins one of them. At most
+  one line is quicker than the practiced one.
 
 Halls are drawn at random. The preview, the margin, the labels and the winner are checked on every
 deal, and a hall that fails, or has two clerks alike, is drawn again. What's proved is that the check
@@ -90,8 +99,22 @@ lets no unfair hall through and refuses no fair one. That the dealer ever finds 
 - Only a pick or Start over writes to the browser's storage, and Start over only runs after a yes.
   What they write is only tested.
 
+**Practice and looking back**
+
+- Beginning one, watching, picking, skipping, going to the next hall and ending it all leave the real
+  afternoon as it was. A pick there gives no entry to save, and no pick is saved without one. That
+  the page's buttons take just those steps, and don't also turn to the next afternoon, is only tested.
+- A saved afternoon has a result to look back at exactly when some line of its hall gives the saved
+  kinds and waits, and the result is that line's, in that hall. No line can be joined there.
+
 **The report**
 
+- The afternoons that count are exactly the saved ones, in order, less the one that's named as
+  racing. That the page names the right one is only tested.
+- Each term that has a pick is listed once, newest first, with all of its own afternoons and no
+  others. The one to open on is the latest finished term, or else Term 1.
+- The terms' afternoons, right picks, lost minutes and each gauge's three figures add up to those of
+  All afternoons. That the page draws a title or a figure from the term on show is only tested.
 - A right pick loses no time, and a wrong one loses some. Each pick, win and lost minute is charged
   to exactly one kind of line, and lost minutes go to the kind that you followed.
 - After n afternoons, from eight on, a habit is named exactly when the largest excess is at least √n,
@@ -105,22 +128,28 @@ lets no unfair hall through and refuses no fair one. That the dealer ever finds 
 
 A saved diary is checked as it's read. If it's malformed, or an entry's pick and lost minutes
 disagree, the game starts a new diary, and the next save keeps the old text as `diary.unread`. Entries
-aren't checked against the halls that were dealt, so a consistent edit by hand is believed.
+are checked against their halls only to offer Look back, so a consistent edit by hand still counts.
 
 ## Only tested
 
 - The dealer finds a hall, with a short preview and a last shuffle that stands out. No desk is the
-  lucky one, and no afternoon of a term favors a kind of line.
+  lucky one, and no afternoon of a term favors a kind of line. The same goes for a practice.
+- A practice's score, and that its halls are new each time.
 - A guesser's chances after eight afternoons, by trying all 65,536 ways to pick. The later figures
   were worked out once, and have no test.
 - All that the page draws and says. Three whole terms are played from only what's on the screen, and
-  every title, piece of advice and gauge of the report is read back.
+  so is a practice of each kind. Every title, piece of advice, gauge and list of the report is read
+  back.
+- The report doesn't scroll sideways at four widths from 320 to 430 pixels, and terms, looking back
+  and practice work from the keyboard. With 4,000 afternoons it opens within a second, which
+  test/long_diary.mjs times.
 - The longest line at tea is wholly in view with the player behind it, and each scroll count is
   on its robe, clear of its neighbors. Counts and ledger times are in type of about 12 pixels or more.
   That's tried in Chromium on one hall, in nine windows from 320 to 1920 pixels wide.
 - All four clerks are in view in the preview, at tea and in the race. That's tried in 30 windows from
   390 by 664 up, most of them with a touch screen too, with the browser's text at its usual size.
-  So is the return to the top after a scrolled result or report, in fewer windows.
+  So is the return to the top after a scrolled result or report, in fewer windows. A practice is
+  tried throughout at 390 by 664, and at tea in 28 windows with a touch screen.
 - What can really be seen, from the pixels of the built page on a wide screen and a phone, in one
   hall. That's test/on_screen.mjs, which `stet test --scripts` runs.
   - A ledger's colors are those of the key, and the two differ.
@@ -131,12 +160,13 @@ aren't checked against the halls that were dealt, so a consistent edit by hand i
 - A click or a tap anywhere on a lane joins that line.
 - The page's timer, its saving and the notice of a lost diary. A browser that's killed can lose its
   last minute of picks.
-- Play in two tabs, including Start over in one during the other's race or result. A tab that missed
-  another's pick moves on to the next afternoon when you join, and runs no race. A browser has no
-  lock on its storage, so of two saves within a few milliseconds, one may be lost.
+- Play in two tabs, including Start over in one during the other's race, result, report, look back
+  or practice. A tab that missed another's pick moves on to the next afternoon when you join, and
+  runs no race. A browser has no lock on its storage, so of two saves within a few milliseconds, one
+  may be lost.
 
 ## Stet's parts
 
-The page uses the look, icons, tabs and dialog. It leaves extra/data_table, since the report is bars
-and has no table, and shortcuts and tooltips, since it has only a few labeled buttons. It leaves toasts,
+The page uses the look, icons, tabs and dialog, and extra/data_table for the terms and their
+afternoons. It leaves shortcuts and tooltips, since it has only labeled buttons. It leaves toasts,
 since the notice of a lost diary has to go when watching starts, and the page can't take a toast back.

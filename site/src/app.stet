@@ -14,7 +14,7 @@ claim never uses Storage.set except [game.start_over, game.join]
 // A pick is only saved if the stage hands it over, and it hands over none from a detour.
 claim before Storage.set { dialog.confirm returned true or Stage.join returned some(_) }
 
-// Beginning or ending a practice or a look back never turns the stage to another real afternoon.
+// Only these turn the stage to another real afternoon.
 claim never uses Stage.turn_to except [
   game.join,
   game.begin_next_afternoon,

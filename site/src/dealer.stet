@@ -45,6 +45,7 @@ pub fn deal(seed: Int, afternoon: Size) -> Hall {
   claim result.lines[result.quickest].lure
     == winners(seed, afternoon / afternoons_per_term)[afternoon % afternoons_per_term]
   claim every line in result.lines { 3 <= line.waiting.size <= 7 }
+  claim keeps_dealers_rules(result)
 
   winner = winners(seed, afternoon / afternoons_per_term)[afternoon % afternoons_per_term]
   var rng = random.stream(seed, 2 * afternoon)
