@@ -141,7 +141,9 @@ fn follow_other_tab() {
     enter_hall()
   }
 
-  if @scope is :term(_) and @scope.select(@reportable).is_empty() { @scope = terms.opening_scope(@listed_terms) }
+  if @scope is :term(_) and @scope.select(@reportable).is_empty() {
+    @scope = terms.opening_scope(@listed_terms)
+  }
 }
 
 fn turn_to_next_date() { @on_stage.turn_to(@saved.value.next_date()) }
