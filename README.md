@@ -3,10 +3,17 @@
 Watch four palace clerks work until tea, then join the line that you expect to clear first. Your
 ghosts join the others, and the afternoon plays out. The report shows how much you rely on head
 count, scroll count and the line that moved last, and each term of eight afternoons earns a title.
-From there you can look back at an afternoon, or practice against a habit. Your picks are kept in
-your browser.
+Before then, you're warned if a habit may be forming. From the report you can look back at an
+afternoon, or practice against a habit. Your picks are kept in your browser.
 
 Run `stet run` to serve it. It's written in Stet, whose pages are experimental.
+
+## Open question
+
+Should a warning come after just one or two slips? Its ticket sets the bar at an excess of √n, which
+a single wrong pick reaches on a term's first afternoon, and two reach on its second to fourth. That
+would break the first rule below, so for now a warning also waits for the third slip. From the fifth
+afternoon on, it makes no difference.
 
 ## Rules
 
@@ -21,6 +28,10 @@ These must always hold:
 - A term is judged on its own afternoons alone, and the terms' figures add up to those of All
   afternoons.
 - A practice hall is as fair as a real one.
+- A warning goes by its own term alone, and gives away nothing of a running race.
+- If you take one kind of line on a term's first five afternoons, the fifth result warns you of it,
+  and of no other.
+- A warning never changes a title.
 
 **Habits.** These rules judge a term, or All afternoons, on its own afternoons. A kind's *excess* is
 how many more times you followed it than it won. After n afternoons, from eight on, a habit is named
@@ -28,6 +39,16 @@ when the largest excess is at least √n ("may overweight"), and it's clear from
 are judged the same way. Someone who only guesses is still told of a habit 11% of the time after
 eight afternoons, and of a clear one 2% of the time. The chance is highest after nine, at 16%. It's
 11% after sixteen, and about 5% after 400.
+
+**Warnings.** After n afternoons of an unfinished term, you're told that "A habit may be forming" for
+the kind with the largest excess, if that's at least √n and the kind has misled you three times in
+those afternoons. Kinds that tie get a sentence each, in the gauges' order. It's worked out afresh
+each time, so it can go away again. It isn't a title, turns no gauge red and isn't saved.
+
+- A real afternoon's result has it once the race has ended, and counts the term up to and including
+  that afternoon, even if another tab has since played on or finished the term. A term's eighth
+  result has none, and neither has a practice or a look back.
+- The report has it wherever it says to play more afternoons, and counts the afternoons on show.
 
 **Terms.** Afternoons 1 to 8 are Term 1, and so on. The report lists each term that has a pick,
 newest first and ten to a page, and shows one of them or All afternoons. The Report tab and Read
@@ -61,7 +82,8 @@ practice.
 scrolling to see the four clerks with their ledgers, lines and Join buttons, the announcement's
 heading, and its buttons or countdown. That holds in practice too. The page goes back to its top when
 watching starts, and on coming back from the report. The key, the result and smaller windows may need
-scrolling. The report never scrolls sideways on a phone.
+scrolling. From 390 by 664 up, the report opens with its title and Back to the hall in view. It never
+scrolls sideways on a phone.
 
 **A lost diary.** If the page opens on a saved diary that can't be read, it says so, and a new one
 begins. The notice goes when watching starts, or when another tab saves a diary that can be read.
