@@ -36,7 +36,23 @@ pub fn Reliance.excess(self) -> Int { @followed - @won }
 
 pub fn count_right(entries: [Entry]) -> Int { entries.count(entry => entry.is_right()) }
 
+// A lure misleads the player when it's followed and doesn't win.
+pub fn count_misled(lure: Lure, entries: [Entry]) -> Int {
+  entries.count(entry => entry.followed == lure and not entry.is_right())
+}
+
 pub fn minutes_lost(entries: [Entry]) -> Int { entries.sum(entry => entry.minutes_lost()) }
+
+// The lures that tie for the largest excess, in the gauges' order.
+data Lean { lures: List<Lure>, excess: Int }
+
+// Over n afternoons, guessing alone gives an excess whose standard deviation is 0.43 √n. A lean has
+// to be 2.3 times that, and a strong one 3.3 times.
+fn lean_in(entries: [Entry]) -> Lean? {
+  most = Lure.all.map(lure => reliance_on(lure, entries).excess()).max() else never
+  if most <= 0 or most * most < entries.size { return none }
+  Lean { lures: Lure.all.filter(lure => reliance_on(lure, entries).excess() == most), excess: most }
+}
 
 // A player who isn't leaning is sharp if three picks in four were right, and otherwise scattered.
 pub type Verdict = too_early | leaning(lures: List<Lure>, is_strong: Bool) | sharp | scattered
@@ -76,15 +92,33 @@ pub fn verdict(entries: [Entry]) -> Verdict {
 
   if entries.size < afternoons_per_term { return :too_early }
 
-  // Over n afternoons, guessing alone gives an excess whose standard deviation is 0.43 √n. A lean
-  // has to be 2.3 times that, and a strong one 3.3 times.
-  most = Lure.all.map(lure => reliance_on(lure, entries).excess()).max() else never
-  if most > 0 and most * most >= entries.size {
-    lures = Lure.all.filter(lure => reliance_on(lure, entries).excess() == most)
-    return :leaning(lures, most * most >= 2 * entries.size)
+  if lean_in(entries) is some(lean) {
+    return :leaning(lean.lures, lean.excess * lean.excess >= 2 * entries.size)
   }
 
   if 4 * count_right(entries) >= 3 * entries.size { :sharp } else { :scattered }
+}
+
+const fewest_slips = 3
+
+// The habits to warn of, given an unfinished term's afternoons so far.
+pub fn forming(entries: [Entry]) -> List<Lure> {
+  claim every lure: Lure {
+    result.has(lure)
+      == (entries.size < 8
+        and is_habit(lure, entries)
+        and (every other: Lure { overweight(other, entries) <= overweight(lure, entries) })
+        and entries.count(entry => entry.followed == lure and entry.winner != lure) >= 3)
+  }
+
+  // Each is warned of once, in the gauges' order.
+  claim result == Lure.all.filter(lure => result.has(lure))
+
+  if entries.size >= afternoons_per_term { return [] }
+  lean = lean_in(entries) else return []
+
+  // In the first four afternoons, a slip or two is enough for an excess of √n.
+  lean.lures.filter(lure => count_misled(lure, entries) >= fewest_slips)
 }
 
 // Every pick and every lost minute is charged to exactly one lure.
@@ -129,12 +163,14 @@ pub proof fn no_blame_without_a_mistake(lure: Lure, entries: [Entry]) {
   }
 }
 
-// A lure has to mislead the player at least three times to be named.
+// A lure has to mislead the player at least three times to be named, in a title or a warning.
 pub proof fn no_blame_for_two_slips(lure: Lure, entries: [Entry]) {
   require entries.count(entry => entry.followed == lure and entry.winner != lure) <= 2
   claim if verdict(entries) returns told {
     if told is :leaning(lures, _) { not lures.has(lure) }
   }
+
+  claim if forming(entries) returns warned { not warned.has(lure) }
 
   prove overweight(lure, entries)
     <= entries.count(entry => entry.followed == lure and entry.winner != lure)

@@ -90,6 +90,40 @@ test "of two habits, only the stronger is named" {
   expect verdict(entries) == :leaning([:fewest_scrolls], true)
 }
 
+// The winners are 0, 0, 1, 1, 2, 2, 3.
+fn forming_after(picks: List<Int>) -> List<Lure> { forming(term_of(picks)) }
+
+test forming_after {
+  []                       => []
+  // These reach an excess of √n, but with only one or two slips.
+  [3]                      => []
+  [3, 3]                   => []
+  [3, 3, 1, 1]             => []
+  [3, 3, 2, 2]             => []
+  [0, 0, 0, 0]             => []
+  // The third slip is enough, unless the excess is under √n or the term is over.
+  [3, 3, 3]                => [:dark_horse]
+  [3, 3, 3, 1, 2, 2, 3]    => [:dark_horse]
+  [2, 2, 2, 1, 2, 3]       => []
+  [0, 0, 0, 0, 0]          => [:fewest_heads]
+  [0, 0, 0, 0, 0, 0, 0]    => [:fewest_heads]
+  [0, 0, 0, 0, 0, 0, 0, 0] => []
+}
+
+test "three slips are warned of with an excess of two in four afternoons, but not in five" {
+  slips = List.filled(3, saved_entry(:moved_last, :dark_horse))
+  four = slips + [saved_entry(:fewest_heads, :moved_last)]
+  expect forming(four) == [:moved_last]
+  expect forming(four + [saved_entry(:fewest_heads, :fewest_heads)]).is_empty()
+}
+
+test "of two habits that are forming, only the stronger is warned of" {
+  entries = List.filled(3, saved_entry(:fewest_heads, :dark_horse))
+    + List.filled(4, saved_entry(:moved_last, :dark_horse))
+  expect forming(entries) == [:moved_last]
+  expect forming(entries[..6]) == [:fewest_heads, :moved_last]
+}
+
 // README.md gives these as 11% and 2%.
 test "of all the ways to guess through a term, few are told of a habit" {
   set_time_limit(120s)

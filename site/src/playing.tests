@@ -41,6 +41,8 @@ pub fn findings(tab: BrowserTab) -> List<Text> {
   tab.texts(css(".scope, .report h2, .stats dd, .over h3"))
 }
 
+pub fn warnings(tab: BrowserTab) -> List<Text> { tab.texts(css(".forming p")) }
+
 pub fn erase_in(tab: BrowserTab) {
   tab.click("Report")
   tab.click("Start over")

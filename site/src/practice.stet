@@ -49,6 +49,6 @@ pub fn Practice.score(self, chosen: Desk) -> Score {
   Score {
     right: habits.count_right(entries),
     minutes_lost: habits.minutes_lost(entries),
-    misled: entries.count(entry => entry.followed == @lure and not entry.is_right()),
+    misled: habits.count_misled(@lure, entries),
   }
 }

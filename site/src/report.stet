@@ -8,6 +8,7 @@ import ./habits
 import ./lure { Lure }
 import ./term_list { TermList }
 import ./terms
+import ./warning { Warning }
 
 table Portrait | heading: Str        | title: Str              | advice: Str {
   heads        | "Head count"        | "Counter of Heads"      | "A short line can hide a lot of reading."
@@ -93,9 +94,11 @@ view Findings() {
 view Verdict(entries: [Entry]) {
   <h2>{title_for(entries) else "The court is still watching you"}</h2>
   match habits.verdict(entries) {
-    :too_early => <p>
-      "Play {(afternoons_per_term - entries.size).with_noun("more afternoon", "more afternoons")} to earn your title."
-    </p>
+    :too_early => {
+      left = afternoons_per_term - entries.size
+      <p>"Play {left.with_noun("more afternoon", "more afternoons")} to earn your title."</p>
+      <Warning lures={habits.forming(entries)}/>
+    }
     :leaning(lures, is_strong) => {
       strength = if is_strong { "clearly" } else { "may" }
       for one in lures {

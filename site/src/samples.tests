@@ -58,6 +58,11 @@ pub fn term_of(picks: [Int]) -> List<Entry> {
   List.filled_by(picks.size, day => saved_entry(Lure.all[picks[day]], Lure.all[day / 2]))
 }
 
+// Where a kind of line stands on an afternoon of the diary whose seed is 1.
+pub fn desk_of(number: Size, lure: Lure) -> Desk {
+  Desk(deal(1, number).lines.find_where(line => line.lure == lure) else never)
+}
+
 // The first afternoons of someone who plays the diary whose seed is 1. They take the fewest heads
 // for a term, then the quickest line for a term, and after that the line that moved last.
 pub fn learner(afternoons: Size = 16) -> List<Entry> {
@@ -69,6 +74,6 @@ pub fn learner(afternoons: Size = 16) -> List<Entry> {
       else => :moved_last
     }
 
-    Entry(hall, Desk(hall.lines.find_where(line => line.lure == lure) else never))
+    Entry(hall, desk_of(number, lure))
   })
 }

@@ -24,6 +24,7 @@
 .parchment h2 { font: 700 2rem/1.1 var(--font-heading); }
 .parchment h3 { font: 700 1.15rem var(--font-heading); }
 .scope { margin-bottom: -0.6rem; color: #7d4d26; font: 700 1.15rem var(--font-heading); }
+.report .forming { padding-left: 0.7rem; border-left: 4px solid var(--gold); font-weight: 700; }
 
 .gauge header { display: flex; align-items: baseline; gap: 0.6rem; margin-bottom: 0.2rem; }
 .gauge p { display: grid; grid-template-columns: 7rem 1fr 4.2rem; align-items: center; gap: 0.5rem; }
