@@ -1,5 +1,5 @@
 import test_tabs { BrowserTab, becomes_true, css }
-import ./playing { open_at_tea, open_game, open_report }
+import ./playing { open_at_tea, open_game, open_report, warnings }
 import ./samples { learner }
 
 test "a phone gives each line its whole width" with test_tabs {
@@ -54,8 +54,11 @@ table in_words(label: Str) -> Str {
   else             => "the line with nothing obvious in its favor"
 }
 
-// Plays an afternoon that has begun, and returns the pick's label and the minutes that it lost.
-fn play_and_check(tab: BrowserTab, chosen: Int) -> (Text, Int) {
+const kinds: List<Text> = ["Fewest heads", "Fewest scrolls", "Moved last", "Dark horse"]
+
+// Plays an afternoon that has begun, and returns the pick's label, the minutes that it lost and the
+// winner's label.
+fn play_and_check(tab: BrowserTab, chosen: Int) -> (Text, Int, Text) {
   last_mover = watch_for_last_mover(tab)
   lines = List.filled_by(4, desk => read_line(tab, desk))
   labels = List.filled_by(4, desk => label_of(desk, lines, last_mover))
@@ -83,7 +86,7 @@ fn play_and_check(tab: BrowserTab, chosen: Int) -> (Text, Int) {
   lost = lines[chosen].wait() - waits[0]
   best = lines.find_min_by(line => line.wait()) else never
   took = "You took {in_words(labels[chosen])}"
-  expect tab.texts(css(".announcement > *"))
+  expect tab.texts(css(".announcement > :not(.forming)"))
     == if lost == 0 {
       ["You picked the quickest line!", "{took}, and today it paid off."]
     } else {
@@ -93,22 +96,38 @@ fn play_and_check(tab: BrowserTab, chosen: Int) -> (Text, Int) {
       ]
     }
 
-  (labels[chosen], lost)
+  (labels[chosen], lost, labels[best])
+}
+
+// What a player who keeps count expects to be warned of, after these picks of a term.
+fn warnings_due(picks: [(Text, Int, Text)]) -> List<Text> {
+  excesses =
+    kinds.map(kind => picks.count(pick => pick.0 == kind) - picks.count(pick => pick.2 == kind))
+  var due = List<Text>()
+  for at, kind in kinds {
+    is_habit = excesses[at] == excesses.max() and F64(excesses[at]) >= F64(picks.size).sqrt()
+    if picks.size < 8 and is_habit and picks.count(pick => pick.0 == kind and pick.1 > 0) >= 3 {
+      due.push("A habit may be forming: you keep taking {in_words(kind)}.")
+    }
+  }
+
+  due
 }
 
 test "whole terms turn out just as a player works out from the screen" with test_tabs {
   set_time_limit(120s)
   tab = open_game(seed: each(0, 2, 4_294_967_295))
   tab.click("Start watching")
-  var picks = List<(Text, Int)>()
+  var picks = List<(Text, Int, Text)>()
   for day in 0..8 {
     picks.push(play_and_check(tab, day % 4))
+    expect warnings(tab) == warnings_due(picks)
     tab.click(if day < 7 { "Next afternoon" } else { "Read your report" })
   }
 
   expect tab.texts(css(".stats dd"))
     == ["{picks.count(pick => pick.1 == 0)} of 8", "{picks.sum(pick => pick.1)} min"]
-  for gauge, label in ["Fewest heads", "Fewest scrolls", "Moved last", "Dark horse"] {
+  for gauge, label in kinds {
     costs = picks.filter(pick => pick.0 == label).map(pick => pick.1)
     expect tab.texts(css(".followed b"))[gauge] == "{costs.size} of 8"
     expect tab.texts(css(".cost"))[gauge] == "Cost you {costs.sum()} min"
@@ -127,10 +146,11 @@ test "a practice turns out just as a player works out from the screen" with test
   )
   tab = open_report(learner(afternoons: 1))
   tab.click("Practice {gauge}")
-  var picks = List<(Text, Int)>()
+  var picks = List<(Text, Int, Text)>()
   for round in 0..4 {
     expect tab.texts(css(".masthead > span")) == ["Practice {round + 1} of 4 · {kind}"]
     picks.push(play_and_check(tab, round))
+    expect warnings(tab).is_empty()
     desk = tab.texts(css(".lure")).find(kind) else never
     place = tab.texts(css(".stopwatch span"))[desk]
     expect place.ends_with("1st") or place.ends_with("2nd")

@@ -26,6 +26,7 @@ pub live date = @on_stage.date
 pub live shown = @on_stage.shown()
 pub live cast = @on_stage.cast()
 pub live detour = @on_stage.detour?.purpose
+pub live warning = @on_stage.warning(@entries)
 
 // These are the afternoons that the report may speak of.
 live racing = if @on_stage.today.phase is :racing(_, _) { some(@date.number) } else { none }

@@ -6,6 +6,7 @@ import ./diary { Entry }
 import ./game
 import ./hall { Desk }
 import ./practice { Practice, halls_per_practice }
+import ./warning { Warning }
 
 pub view Herald() {
   <div class="herald">
@@ -56,6 +57,7 @@ view Outcome(chosen: Desk) {
     <h2>"A ghost beat you by {@entry.minutes_lost()} minutes"</h2>
     <p>"You took {@entry.followed.line}. The quickest was {@winner}’s, {@entry.winner.line}."</p>
   }
+  <Warning lures={game.warning}/>
 }
 
 view Actions() {

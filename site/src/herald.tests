@@ -1,17 +1,12 @@
 // A practice as it's played on the page.
 import test_tabs { BrowserTab, css, open_tab, wait }
-import ./playing { erase_in, findings, open_at_tea, open_report, saved_diary }
+import ./playing { erase_in, findings, join_fewest_heads, open_at_tea, open_report, saved_diary }
 import ./samples { learner }
 
 with test_tabs
 
 fn waits(tab: BrowserTab) -> List<Int> {
   tab.texts(css(".stopwatch strong")).map(text => text.cut(' ').0.to_int() else never)
-}
-
-fn join_fewest_heads(tab: BrowserTab) {
-  heads = List.filled_by(4, desk => tab.count(css(".desk-{desk} .petitioner .walker:not(.gone)")))
-  tab.click(css(".desk-{heads.find_min_by(count => count) else never} .join"))
 }
 
 data Played { queues: List<Text>, place: Text, winner: Text, lost: Int }

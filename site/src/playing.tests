@@ -43,6 +43,11 @@ pub fn findings(tab: BrowserTab) -> List<Text> {
 
 pub fn warnings(tab: BrowserTab) -> List<Text> { tab.texts(css(".forming p")) }
 
+pub fn join_fewest_heads(tab: BrowserTab) {
+  heads = List.filled_by(4, desk => tab.count(css(".desk-{desk} .petitioner .walker:not(.gone)")))
+  tab.click(css(".desk-{heads.find_min_by(count => count) else never} .join"))
+}
+
 pub fn erase_in(tab: BrowserTab) {
   tab.click("Report")
   tab.click("Start over")

@@ -1,7 +1,8 @@
 // What the hall shows: the real afternoon, or a detour that the real one waits for.
 import ./afternoon { Afternoon }
-import ./dealer { deal }
+import ./dealer { afternoons_per_term, deal }
 import ./diary { Date, Entry }
+import ./habits
 import ./hall { Desk, line_count }
 import ./lure { Lure }
 import ./practice { Practice }
@@ -72,6 +73,25 @@ pub fn Stage.join(edit self, desk: Desk) -> Entry? {
   }
 
   if @today.join(desk) { Entry(@today.hall, desk) } else { none }
+}
+
+// The habits that the result on show warns of, given the diary's entries.
+pub fn Stage.warning(self, entries: [Entry]) -> List<Lure> {
+  // Only a real afternoon has any, once its race has ended, and never a term's eighth.
+  spec is_real_result = @detour is none and @today.phase is :settled(_)
+  claim if not is_real_result or @date.number % 8 == 7 { result.is_empty() }
+
+  // They go by its own term, up to and including it, whatever has been played since.
+  claim if is_real_result and @date.number < entries.size {
+    result == habits.forming(entries[@date.number / 8 * 8..@date.number + 1])
+  }
+
+  if @detour is not none or @today.phase is not :settled(_) { return [] }
+
+  // Another tab may have erased this afternoon.
+  if @date.number >= entries.size { return [] }
+  first = @date.number - @date.number % afternoons_per_term
+  habits.forming(entries[first..@date.number + 1])
 }
 
 // Returns how a saved afternoon ended, or none if its entry disagrees with its hall.

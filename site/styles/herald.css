@@ -10,7 +10,7 @@
 .announcement h2 { margin: 0; font: 700 1.5rem/1.2 var(--font-heading); }
 .announcement .won { color: #9fe3ae; }
 .announcement p { margin: 0.15rem 0 0; color: #dccde0; font-size: 0.95rem; line-height: 1.35; }
-.announcement .lost-diary { color: var(--gold); font-weight: 700; }
+.announcement :is(.lost-diary, .forming p) { color: var(--gold); font-weight: 700; }
 
 .actions { display: flex; align-items: center; justify-content: end; gap: 0.5rem; }
 .actions button { min-height: 2.75rem; padding-inline: 1.1rem; font-size: 1rem; }

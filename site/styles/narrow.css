@@ -52,7 +52,8 @@
 
   .announcement { display: grid; grid-area: 1 / 1 / 4 / 4; grid-template: subgrid / subgrid; align-items: center; }
   .announcement h2 { grid-column: 1 / 3; font-size: 1.1rem; line-height: 1.1; }
-  .announcement p { grid-column: 2 / 4; margin: 0; font-size: 0.8rem; }
+  .announcement > :is(p, .forming) { grid-column: 2 / 4; }
+  .announcement p { margin: 0; font-size: 0.8rem; }
   .clock { grid-area: 2 / 1; width: 2.2rem; }
   .herald .actions { grid-area: 1 / 3; }
   .actions button { padding-inline: 0.7rem; font-size: 0.95rem; }
