@@ -48,9 +48,8 @@ pub view Report() {
       <p class="muted">
         "Every hall has one line with the fewest heads, one with the fewest scrolls, one that moved last and a dark horse with none of those. Each wins twice in a term of eight afternoons. To follow one more often than it wins is to overweight it."
       </p>
-      <footer class="row">
-        <button class="primary" on.click={game.return_to_hall()}>"Back to the hall"</button>
-        if not game.entries.is_empty() {
+      if not game.entries.is_empty() {
+        <footer class="row">
           <button
             on.click={
               if await dialog.confirm(
@@ -64,8 +63,8 @@ pub view Report() {
           >
             "Start over"
           </button>
-        }
-      </footer>
+        </footer>
+      }
     </div>
   </div>
 }
@@ -75,7 +74,10 @@ view Findings() {
   live entries = terms.entries_of(@afternoons)
 
   <article id="findings" class="report" tabindex="-1" aria-labelledby="scope">
-    <div id="scope" class="scope">{game.scope.label()}</div>
+    <header>
+      <div id="scope" class="scope">{game.scope.label()}</div>
+      <button class="primary" on.click={game.return_to_hall()}>"Back to the hall"</button>
+    </header>
     <Verdict entries={@entries}/>
     if not @entries.is_empty() {
       <dl class="stats">

@@ -1,7 +1,7 @@
 import json
-import test_tabs { BrowserTab, css, open_blank_tab, wait }
+import test_tabs { BoundingBox, BrowserTab, css, open_blank_tab, wait }
 import ./diary { Diary, Entry }
-import ./playing { findings, open_at_tea, open_game, open_report }
+import ./playing { findings, join_fewest_heads, open_at_tea, open_game, open_report }
 import ./samples { learner, term_of }
 
 with test_tabs
@@ -202,13 +202,90 @@ test "All afternoons covers every term, and each gauge has its own figures" {
   expect tab.attribute(css(".over .followed svg"), "viewBox") == "0 0 15 1"
 }
 
+// Returns false unless the second press comes down within `next`, which the first will put there.
+fn double_click_foot(tab: BrowserTab, target: Str, next: BoundingBox) -> Bool {
+  box = tab.bounding_box(target)
+  (x, y) = (box.width / 2.0, box.height - 3.0)
+  tab.point_at(target, x, y)
+  tab.double_click(target)
+  wait(1s)
+  next.overlaps(BoundingBox { x: box.x + x, y: box.y + y, width: 1.0, height: 1.0 })
+}
+
+fn open_on_touch_screen(entries: List<Entry>) -> BrowserTab {
+  tab = open_blank_tab()
+  tab.add_touch_screen()
+  tab.store(:local, "diary", json.encode(Diary { seed: 1, entries }))
+  tab.visit("/")
+  tab
+}
+
 test "a double click on Back to the hall doesn't pick the line that appears under it" {
-  tab = open_at_tea(entries: term_of([0]))
-  lane = tab.bounding_box(css(".desk-1"))
+  set_time_limit(120s)
+
+  // A touch screen's taller button reaches down to the first lane.
+  tab = open_on_touch_screen(term_of([0]))
+  tab.resize(390, 664)
+  tab.click("Start watching")
+  wait(16s)
+  lane = tab.bounding_box(css(".desk-0"))
   tab.click("Report")
-  expect tab.bounding_box("Back to the hall").overlaps(lane)
-  tab.double_click("Back to the hall")
+  expect double_click_foot(tab, "Back to the hall", lane)
   expect tab.is_visible("Tea break. Pick your line!")
+}
+
+fn expect_title_and_way_back_in_view(tab: BrowserTab, width: Int, height: Int) {
+  for box in [tab.bounding_box(css(".report h2")), tab.bounding_box("Back to the hall")] {
+    expect 0.0 <= box.x <= F64(width) - box.width and 0.0 <= box.y <= F64(height) - box.height
+  }
+}
+
+test "Read your report opens on the title and Back to the hall, even by a double click" {
+  set_time_limit(120s)
+  tab = open_on_touch_screen(learner(afternoons: 7))
+  tab.click("Start watching")
+  wait(16s)
+  join_fewest_heads(tab)
+  tab.click("Skip")
+  tab.click("Report")
+
+  // The widths are on both sides of each change of layout. In some, one button covers the other.
+  var covered = 0
+  for width in [1280, 992, 991, 768, 640, 639, 390] {
+    tab.resize(width, 664)
+    way_back = tab.bounding_box("Back to the hall")
+    tab.click("Hall")
+    if double_click_foot(tab, "Read your report", way_back) { covered += 1 }
+    expect findings(tab) == ["Term 1", "Counter of Heads", "2 of 8", "95 min", "Head count"]
+    expect_title_and_way_back_in_view(tab, width, 664)
+  }
+
+  expect covered > 0
+  tab.click("Back to the hall")
+  expect tab.is_visible("Afternoon 9 of 16") and tab.is_visible("Start watching")
+}
+
+test "the title and Back to the hall are in view with no afternoons, a warning or 4,000" {
+  set_time_limit(120s)
+
+  // Three habits tie over these 4,000 afternoons, which makes the longest title.
+  tied = [Lure.fewest_scrolls, :moved_last, :dark_horse].flat_map(
+    lure => List.filled(8, samples.saved_entry(lure, :fewest_heads))
+  )
+  longest = tied.repeat(166) + term_of([0, 0, 1, 1, 2, 2, 3, 3]).repeat(2)
+  entries = [learner(afternoons: 0), learner(afternoons: 6), longest][each(0..3)]
+  tab = open_on_touch_screen(entries)
+  for (width, height) in [(390, 664), (1280, 800)] {
+    tab.resize(width, height)
+    tab.click("Report")
+    expect_title_and_way_back_in_view(tab, width, height)
+    if not entries.is_empty() {
+      tab.click("All afternoons")
+      expect_title_and_way_back_in_view(tab, width, height)
+    }
+
+    tab.click("Back to the hall")
+  }
 }
 
 // A table scrolls in a box of its own, and a cell cuts off what spills out of it.

@@ -201,8 +201,9 @@ test "the hall is in view on starting, on watching again and on coming back from
   }
 
   tab.click("Report")
+  tab.focus("Back to the hall")
   scroll_to_foot(tab)
-  tab.click("Back to the hall")
+  tab.press("enter")
   expect_all_four_in_view(tab, (390, 664), ["Watch again"], ".join")
 }
 

@@ -12,6 +12,11 @@
 .announcement p { margin: 0.15rem 0 0; color: #dccde0; font-size: 0.95rem; line-height: 1.35; }
 .announcement :is(.lost-diary, .forming p) { color: var(--gold); font-weight: 700; }
 
+/* A warning can outgrow that height, but no lane can be joined by then. */
+@media (width >= 40rem) {
+  .announcement:has(.forming) { padding-block: 0.35rem; }
+}
+
 .actions { display: flex; align-items: center; justify-content: end; gap: 0.5rem; }
 .actions button { min-height: 2.75rem; padding-inline: 1.1rem; font-size: 1rem; }
 .actions button:not(.primary) { border-color: #ffffff55; background: none; color: inherit; }

@@ -23,7 +23,8 @@
 .parchment :is(h2, h3, p, dl) { margin: 0; }
 .parchment h2 { font: 700 2rem/1.1 var(--font-heading); }
 .parchment h3 { font: 700 1.15rem var(--font-heading); }
-.scope { margin-bottom: -0.6rem; color: #7d4d26; font: 700 1.15rem var(--font-heading); }
+.report > header { display: flex; align-items: center; justify-content: space-between; gap: 0.5rem; margin-bottom: -0.4rem; }
+.scope { color: #7d4d26; font: 700 1.15rem var(--font-heading); }
 .report .forming { padding-left: 0.7rem; border-left: 4px solid var(--gold); font-weight: 700; }
 
 .gauge header { display: flex; align-items: baseline; gap: 0.6rem; margin-bottom: 0.2rem; }
