@@ -100,6 +100,20 @@ fn winners(seed: Int, term: Size) -> List<Lure> {
   lures
 }
 
+// However far a term has got, no lure has won more than twice in it.
+pub proof fn no_lure_wins_thrice(seed: Int, term: Size, so_far: [Lure], lure: Lure) {
+  require so_far.size <= 8 and term * 8 + so_far.size <= 2.pow(56)
+  require every day in 0..so_far.size { deal(seed, term * 8 + day) returns _ }
+  require every day, winner in so_far {
+    hall = deal(seed, term * 8 + day)
+    hall.lines[hall.quickest].lure == winner
+  }
+
+  claim so_far.count_of(lure) <= 2
+
+  if so_far.size > 0 { prove so_far == winners(seed, term)[..so_far.size] }
+}
+
 fn hall_won_by(winner: Lure, edit rng: Rng) -> Hall {
   claim result.lines[result.quickest].lure == winner
   claim keeps_dealers_rules(result)

@@ -38,6 +38,8 @@ pub fn count_right(entries: [Entry]) -> Int { entries.count(entry => entry.is_ri
 
 // A lure misleads the player when it's followed and doesn't win.
 pub fn count_misled(lure: Lure, entries: [Entry]) -> Int {
+  claim result == entries.count(entry => entry.followed == lure and entry.winner != lure)
+
   entries.count(entry => entry.followed == lure and not entry.is_right())
 }
 
@@ -49,6 +51,14 @@ data Lean { lures: List<Lure>, excess: Int }
 // Over n afternoons, guessing alone gives an excess whose standard deviation is 0.43 √n. A lean has
 // to be 2.3 times that, and a strong one 3.3 times.
 fn lean_in(entries: [Entry]) -> Lean? {
+  claim (result is not none) == any lure: Lure { is_habit(lure, entries) }
+  claim if result is some(lean) {
+    every lure: Lure {
+      overweight(lure, entries) <= lean.excess
+        and lean.lures.has(lure) == (overweight(lure, entries) == lean.excess)
+    }
+  }
+
   most = Lure.all.map(lure => reliance_on(lure, entries).excess()).max() else never
   if most <= 0 or most * most < entries.size { return none }
   Lean { lures: Lure.all.filter(lure => reliance_on(lure, entries).excess() == most), excess: most }
@@ -112,13 +122,24 @@ pub fn forming(entries: [Entry]) -> List<Lure> {
   }
 
   // Each is warned of once, in the gauges' order.
-  claim result == Lure.all.filter(lure => result.has(lure))
+  claim every at in 1..result.size { Int(result[at - 1]) < Int(result[at]) }
 
   if entries.size >= afternoons_per_term { return [] }
   lean = lean_in(entries) else return []
 
   // In the first four afternoons, a slip or two is enough for an excess of √n.
-  lean.lures.filter(lure => count_misled(lure, entries) >= fewest_slips)
+  warned = lean.lures.filter(lure => count_misled(lure, entries) >= fewest_slips)
+  prove every lure: Lure {
+    warned.has(lure) == (lean.lures.has(lure) and count_misled(lure, entries) >= 3)
+  }
+
+  prove every lure: Lure {
+    lean.lures.has(lure)
+      == (is_habit(lure, entries)
+        and every other: Lure { overweight(other, entries) <= overweight(lure, entries) })
+  }
+
+  warned
 }
 
 // Every pick and every lost minute is charged to exactly one lure.
@@ -192,4 +213,12 @@ pub proof fn a_plain_habit_is_named(habit: Lure, entries: [Entry]) {
   claim if verdict(entries) returns told {
     told is :leaning(lures, true) and every lure: Lure { lures.has(lure) == (lure == habit) }
   }
+}
+
+// Five afternoons of one kind of line, which wins no more than two, are warned of too.
+pub proof fn a_plain_habit_is_warned_of(habit: Lure, entries: [Entry]) {
+  require entries.size == 5
+  require every entry in entries { entry.followed == habit }
+  require entries.count(entry => entry.winner == habit) <= 2
+  claim if forming(entries) returns warned { warned == [habit] }
 }

@@ -1,6 +1,6 @@
 // What the hall shows: the real afternoon, or a detour that the real one waits for.
 import ./afternoon { Afternoon }
-import ./dealer { afternoons_per_term, deal }
+import ./dealer { afternoons_per_term, deal, no_lure_wins_thrice }
 import ./diary { Date, Entry }
 import ./habits
 import ./hall { Desk, line_count }
@@ -92,6 +92,24 @@ pub fn Stage.warning(self, entries: [Entry]) -> List<Lure> {
   if @date.number >= entries.size { return [] }
   first = @date.number - @date.number % afternoons_per_term
   habits.forming(entries[first..@date.number + 1])
+}
+
+// Whoever takes one kind of line in the first five halls that a term deals is warned of it by the
+// fifth result, and of no other.
+pub proof fn five_of_a_kind_are_warned_of(stage: Stage, entries: [Entry], term: Size, habit: Lure) {
+  require stage.detour is none and stage.today.phase is :settled(_)
+  require stage.date.number == term * 8 + 4 and stage.date.number < entries.size
+  require every day in 0..5 { deal(stage.date.seed, term * 8 + day) returns _ }
+  require every day, entry in entries[term * 8..term * 8 + 5] {
+    hall = deal(stage.date.seed, term * 8 + day)
+    entry.followed == habit and entry.winner == hall.lines[hall.quickest].lure
+  }
+
+  claim if stage.warning(entries) returns warned { warned == [habit] }
+
+  spec five = entries[term * 8..term * 8 + 5]
+  no_lure_wins_thrice(stage.date.seed, term, five.map(entry => entry.winner), habit)
+  habits.a_plain_habit_is_warned_of(habit, five)
 }
 
 // Returns how a saved afternoon ended, or none if its entry disagrees with its hall.

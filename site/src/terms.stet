@@ -1,7 +1,7 @@
 // Which afternoons a report speaks of. Terms count from 0, as afternoons do.
 import ./dealer { afternoons_per_term }
 import ./diary { Entry }
-import ./habits { count_right, minutes_lost, reliance_on }
+import ./habits { count_right, forming, minutes_lost, reliance_on }
 import ./lure { Lure }
 
 pub data Played { number: Size, entry: Entry }
@@ -147,6 +147,19 @@ pub fn Scope.select(self, afternoons: [Played]) -> List<Played> {
     :term(index) => afternoons.filter(one => term_index(one) == index)
     :all_afternoons => afternoons.list()
   }
+}
+
+// A report's warning never mixes terms, even for All afternoons, or counts the race that's running.
+pub proof fn a_warning_keeps_to_its_term(entries: [Entry], racing: Size?, scope: Scope) {
+  spec shown = scope.select(played(entries, racing))
+  claim if forming(entries_of(shown)) returns warned and not warned.is_empty() {
+    every one in shown {
+      racing != one.number and one.number / 8 == shown[0].number / 8
+    }
+  }
+
+  // At most one afternoon is left out, so fewer than eight are all in the first term.
+  prove played(entries, racing).size >= entries.size - 1
 }
 
 // The report opens on the latest finished term, or else on the first. `terms` has the newest first.
