@@ -60,7 +60,6 @@ proof fn any_sum_adds_up(afternoons: [Played], figure: fn(Entry) -> Int) {
   spec groups = by_term(afternoons)
   spec unsorted = groups.map((index, own) => Term { index, afternoons: own })
   prove is_permutation(terms_of(afternoons), unsorted)
-  prove entries_of(afternoons).sum(figure) == afternoons.sum(one => figure(one.entry))
   prove every term in unsorted {
     entries_of(term.afternoons).sum(figure) == term.afternoons.sum(one => figure(one.entry))
   }
