@@ -13,7 +13,8 @@ Run `stet run` to serve it. It's written in Stet, whose pages are experimental.
 Should a warning come after just one or two slips? Its ticket sets the bar at an excess of √n, which
 a single wrong pick reaches on a term's first afternoon, and two reach on its second to fourth. That
 would break the first rule below, so for now a warning also waits for the third slip. From the fifth
-afternoon on, it makes no difference.
+afternoon on, it makes no difference. Someone who only guesses is warned at some point in about 19% of
+terms, and would be in about 83% without that wait.
 
 ## Rules
 
@@ -144,7 +145,21 @@ lets no unfair hall through and refuses no fair one. That the dealer ever finds 
 - With no habit, you're rated sharp exactly when at least three picks in four were right.
 - Someone who always takes one kind of line, which wins at most half of the time, has that habit
   named as a clear one, and no other. Someone who never misses is rated sharp.
-- A kind that has misled you fewer than three times is never named.
+- A kind that has misled you fewer than three times is never named, in a title or a warning.
+
+**Warnings**
+
+- After n afternoons, fewer than eight, a kind is warned of exactly when its excess is the largest
+  and at least √n, and it has misled you three times. Each comes once, in the gauges' order.
+- A result's warning goes by its own term, up to and including that afternoon. There's none before
+  the race has ended, after a term's eighth afternoon, in a practice or in a look back.
+- A report's warning never mixes terms, even for All afternoons, or counts the afternoon that's named
+  as racing.
+- If you take one kind of line on a term's first five afternoons, and the diary has the winners that
+  were dealt, the fifth result warns you of that kind and of no other.
+
+That the page hands these rules the saved diary and the afternoons on show, and draws their answer,
+is only tested.
 
 ## Checked as it runs
 
@@ -157,11 +172,14 @@ are checked against their halls only to offer Look back, so a consistent edit by
 - The dealer finds a hall, with a short preview and a last shuffle that stands out. No desk is the
   lucky one, and no afternoon of a term favors a kind of line. The same goes for a practice.
 - A practice's score, and that its halls are new each time.
-- A guesser's chances after eight afternoons, by trying all 65,536 ways to pick. The later figures
-  were worked out once, and have no test.
+- A guesser's chances after eight afternoons, by trying all 65,536 ways to pick. The later figures,
+  and the chances of a warning, were worked out once and have no test.
 - All that the page draws and says. Three whole terms are played from only what's on the screen, and
-  so is a practice of each kind. Every title, piece of advice, gauge and list of the report is read
-  back.
+  so is a practice of each kind. Every title, piece of advice, warning, gauge and list of the report
+  is read back.
+- The report opens with its title and Back to the hall in view, and a double click on Read your
+  report leaves it on show. That's tried with a touch screen, at seven widths from 390 to 1280 pixels.
+  The two are in view with 4,000 afternoons too, at 390 by 664 and 1280 by 800.
 - The report doesn't scroll sideways at four widths from 320 to 430 pixels, and terms, looking back
   and practice work from the keyboard. With 4,000 afternoons it opens within a second, which
   test/long_diary.mjs times.
