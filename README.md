@@ -91,14 +91,21 @@ begins. The notice goes when watching starts, or when another tab saves a diary 
 
 ## Proved
 
-The proofs are about the rules, and stop where the page begins: no claim says what's drawn. They say
-nothing about a call that panics or never ends.
+The proofs cover the game's rules, and not the page that uses them. So for every rule below, it's only
+tested that:
+
+- each button takes the step that it names, and no other;
+- you get the hall that was dealt for your afternoon, and a practice against the kind that you chose;
+- the rules are given the right diary, pick, term and running race;
+- the page draws their answer, in the right words.
+
+The proofs say nothing about code that crashes or never ends.
 
 **The hall**
 
 - A line's wait is exactly its greetings plus its scrolls, and whoever joins it arrives at that
   minute. Each petitioner ahead leaves when the same sum says. An earlier arrival gets a better place.
-- Each clerk's preview has petitions of two sizes, whose times fit only one pair of rates.
+- Each clerk's preview has petitions of at least two sizes, whose times fit only one pair of rates.
 - Every other line takes at least six minutes longer than the best, and at least a fifth longer.
 - The lines labeled fewest heads, fewest scrolls and moved last really are that, with no ties. They
   are three different lines, and the fourth is the dark horse.
@@ -117,34 +124,33 @@ lets no unfair hall through and refuses no fair one. That the dealer ever finds 
   finished, and not before, and nobody is half served at tea.
 - A line can be joined exactly at tea, and not during a replay, so a pick is judged on the lines as
   they then stand.
-- A pick is final, and a diary takes only the first pick for an afternoon. That the page hands it the
-  right afternoon and pick is only tested.
+- A pick is final, and a diary takes only the first pick for an afternoon.
 - Only a pick or Start over writes to the browser's storage, and Start over only runs after a yes.
   What they write is only tested.
 
 **Practice and looking back**
 
-- Beginning one, watching, picking, skipping, going to the next hall and ending it all leave the real
-  afternoon as it was. A pick there gives no entry to save, and no pick is saved without one. That
-  the page's buttons take just those steps, and don't also turn to the next afternoon, is only tested.
-- A saved afternoon has a result to look back at exactly when some line of its hall gives the saved
-  kinds and waits, and the result is that line's, in that hall. No line can be joined there.
+- No step of a practice or a look back changes the real afternoon, from beginning it to ending it.
+- A pick in a practice is never saved, and no line can be joined in a look back.
+- A saved afternoon has a result to look back at exactly when its kinds and waits agree with its
+  hall. That Look back then shows that hall, with your line marked, is only tested.
 
 **The report**
 
-- The afternoons that count are exactly the saved ones, in order, less the one that's named as
-  racing. That the page names the right one is only tested.
+- Every saved afternoon counts, in order, except one whose race is still running in this tab.
 - Each term that has a pick is listed once, newest first, with all of its own afternoons and no
-  others. The one to open on is the latest finished term, or else Term 1.
+  others. The report opens on the latest finished term, or else on Term 1.
 - The terms' afternoons, right picks, lost minutes and each gauge's three figures add up to those of
-  All afternoons. That the page draws a title or a figure from the term on show is only tested.
-- A right pick loses no time, and a wrong one loses some. Each pick, win and lost minute is charged
-  to exactly one kind of line, and lost minutes go to the kind that you followed.
+  All afternoons.
+- A right pick loses no time, and a wrong one loses some, which goes to the kind that you followed.
+- The four gauges' picks, wins and lost minutes add up to the totals. Counting each gauge's picks and
+  wins, and your right picks, is only tested.
 - After n afternoons, from eight on, a habit is named exactly when the largest excess is at least √n,
   and it's a clear one from √(2n). The kinds that are named are those with that excess.
-- With no habit, you're rated sharp exactly when at least three picks in four were right.
-- Someone who always takes one kind of line, which wins at most half of the time, has that habit
-  named as a clear one, and no other. Someone who never misses is rated sharp.
+- From eight afternoons on, with no habit, you're a Reader of Clerks exactly when at least three picks
+  in four were right. If you never miss, you are one.
+- If you always take one kind of line for eight afternoons or more, and it wins at most half of them,
+  that habit is named as a clear one, and no other is.
 - A kind that has misled you fewer than three times is never named, in a title or a warning.
 
 **Warnings**
@@ -153,13 +159,10 @@ lets no unfair hall through and refuses no fair one. That the dealer ever finds 
   and at least √n, and it has misled you three times. Each comes once, in the gauges' order.
 - A result's warning goes by its own term, up to and including that afternoon. There's none before
   the race has ended, after a term's eighth afternoon, in a practice or in a look back.
-- A report's warning never mixes terms, even for All afternoons, or counts the afternoon that's named
-  as racing.
+- A report's warning never mixes terms, even for All afternoons, and never counts a race that's still
+  running in this tab. A report in another tab counts that afternoon at once.
 - If you take one kind of line on a term's first five afternoons, and the diary has the winners that
   were dealt, the fifth result warns you of that kind and of no other.
-
-That the page hands these rules the saved diary and the afternoons on show, and draws their answer,
-is only tested.
 
 ## Checked as it runs
 
