@@ -8,14 +8,6 @@ afternoon, or practice against a habit. Your picks are kept in your browser.
 
 Run `stet run` to serve it. It's written in Stet, whose pages are experimental.
 
-## Open question
-
-Should a warning come after just one or two slips? Its ticket sets the bar at an excess of √n, which
-a single wrong pick reaches on a term's first afternoon, and two reach on its second to fourth. That
-would break the first rule below, so for now a warning also waits for the third slip. From the fifth
-afternoon on, it makes no difference. Someone who only guesses is warned at some point in about 19% of
-terms, and would be in about 83% without that wait.
-
 ## Rules
 
 These must always hold:
@@ -23,13 +15,15 @@ These must always hold:
 - You're never told of a habit unless that kind of line has misled you at least three times.
 - If you always take one kind of line for eight afternoons or more, and it wins at most half of
   them, you're told clearly of that habit and of no other.
-- On a phone, you can see all four clerks work without scrolling.
+- On a phone of 390 by 664 and up, with text at its usual size, you can see all four clerks work
+  without scrolling.
 - Nothing that you do in practice or looking back changes your diary, or the afternoon that's waiting
   for you.
 - A term is judged on its own afternoons alone, and the terms' figures add up to those of All
   afternoons.
 - A practice hall is as fair as a real one.
-- A warning goes by its own term alone, and gives away nothing of a running race.
+- A warning goes by its own term alone, and gives away nothing of a race that's running in its own
+  tab.
 - If you take one kind of line on a term's first five afternoons, the fifth result warns you of it,
   and of no other.
 - A warning never changes a title.
@@ -44,7 +38,8 @@ eight afternoons, and of a clear one 2% of the time. The chance is highest after
 **Warnings.** After n afternoons of an unfinished term, you're told that "A habit may be forming" for
 the kind with the largest excess, if that's at least √n and the kind has misled you three times in
 those afternoons. Kinds that tie get a sentence each, in the gauges' order. It's worked out afresh
-each time, so it can go away again. It isn't a title, turns no gauge red and isn't saved.
+each time, so it can go away again. It isn't a title, turns no gauge red and isn't saved. Someone who
+only guesses is warned at some point in about 20% of terms.
 
 - A real afternoon's result has it once the race has ended, and counts the term up to and including
   that afternoon, even if another tab has since played on or finished the term. A term's eighth
@@ -59,7 +54,7 @@ the report goes to Term 1.
 
 **A running race.** Until its race ends in this tab, an afternoon doesn't count as played anywhere
 in the report. Its pick is already saved, so Start over is still offered. Afternoons that another tab
-plays meanwhile do count, each in its own term.
+plays meanwhile do count, each in its own term. A race is hidden only in its own tab.
 
 **Looking back.** A term's report lists its afternoons, and Look back shows one's result as it ended.
 A saved afternoon whose winner or waits disagree with its hall still counts, but has no Look back.
