@@ -1,6 +1,11 @@
 // Play while the browser's storage is full, and after there's room again.
+import json
+import random
 import test_tabs { BrowserTab, css, open_tab, wait }
-import ./playing { erase_in, findings, open_at_tea, saved_diary }
+import ./dealer { deal }
+import ./diary { Diary, Entry }
+import ./hall { Desk }
+import ./playing { erase_in, findings, open_at_tea, open_game, saved_diary }
 
 with test_tabs
 
@@ -73,4 +78,114 @@ test "a tab with an unsaved pick follows another tab's Start over, and saves in 
   join_next(tab, 2)
   tab.reload()
   expect tab.is_visible("Afternoon 2 of 8") and saved_diary(tab).seed != 1
+}
+
+fn diary_of(seed: u32, desks: [Desk]) -> Diary {
+  Diary { seed, entries: List.filled_by(desks.size, day => Entry(deal(seed, day), desks[day])) }
+}
+
+test "a tab with unsaved picks builds on a save that it missed, and never replaces it" {
+  // The saved diary is this one or another, and is behind the tab, level with it or ahead.
+  (seed, played) = (u32(each(1, 2)), each(1..4))
+  missed = List.filled(played, Desk(1))
+  tab = join_tancred_unsaved()
+  join_next(tab, 0)
+  tab.click("Skip")
+  tab.set_storage_full(false)
+  tab.store(:local, "diary", json.encode(diary_of(seed, missed)), is_heard: false)
+  join_next(tab, 3)
+
+  is_level = seed == 1 and played == 2
+  expect saved_diary(tab) == diary_of(seed, if is_level { missed + [3] } else { missed })
+  expect tab.is_visible("Afternoon {played + 1} of 8")
+  expect tab.is_visible(css(".chosen")) == is_level
+}
+
+test "unsaved picks are kept if the saved diary is only removed or damaged" {
+  left = each(none, some("\{"))
+  tab = join_tancred_unsaved()
+  tab.set_storage_full(false)
+  tab.store(:local, "diary", left)
+  join_next(tab, 0)
+  expect saved_diary(tab) == diary_of(1, [2, 0]) and tab.stored(:local, "diary.unread") == left
+}
+
+test "a look back at an unsaved pick ends when another tab's save takes its place" {
+  tab = join_tancred_unsaved()
+  tab.click("Report")
+  tab.click("Look back at afternoon 1")
+  tab.set_storage_full(false)
+  _ = join_maud_in_new_tab()
+  expect tab.is_visible("Afternoon 1 of 8")
+}
+
+type Move = pick | start_over | reload | fill_or_make_room
+
+const moves: List<Move> = [
+  :pick, :pick, :pick, :pick, :fill_or_make_room, :fill_or_make_room, :start_over, :reload,
+]
+
+// Reads a tab's diary from its report, and leaves it ready to watch.
+fn expect_afternoons(tab: BrowserTab, played: Int) {
+  tab.click("Report")
+  if played > 0 { tab.click("All afternoons") }
+  expect tab.texts(css(".stats div:first-child dd")).map(text => text.cut_last(' ').1?.to_int())
+    == List.filled(min(played, 1), some(played))
+  tab.click("Back to the hall")
+  expect tab.is_visible("Afternoon {played + 1} of {played / 8 * 8 + 8}")
+}
+
+test "with room, every pick is saved and both tabs follow, whatever failed before" {
+  set_time_limit(120s)
+  var rng = random.new(each(0..12))
+  tabs = [open_game(), open_tab("/")]
+  var is_full = true
+  tabs[0].set_storage_full(is_full)
+
+  // A diary is known by its picks. Each tab has the saved one, unless its own latest save failed.
+  var saved = List<Desk>(), seed = u32(1)
+  var held = [saved, saved], has_own_seed = [false, false]
+  for _ in 0..12 {
+    seat = rng.below(2)
+    tab = tabs[seat]
+    expect_afternoons(tab, held[seat].size)
+    match moves[rng.below(moves.size)] {
+      :pick => {
+        desk = Desk(rng.below(4))
+        join_next(tab, desk)
+        tab.click("Skip")
+        held[seat].push(desk)
+      }
+      :start_over => {
+        if held[seat].is_empty() { continue }
+        erase_in(tab)
+        held[seat].clear()
+        has_own_seed[seat] = true
+      }
+      :reload => {
+        tab.reload()
+        held[seat] = saved
+        has_own_seed[seat] = false
+        continue
+      }
+      :fill_or_make_room => {
+        is_full = not is_full
+        tab.set_storage_full(is_full)
+        continue
+      }
+    }
+
+    wait(100ms)
+    if not is_full {
+      expect (saved_diary(tab).seed != seed) == has_own_seed[seat]
+      seed = saved_diary(tab).seed
+      saved = held[seat]
+      held = [saved, saved]
+      has_own_seed = [false, false]
+    }
+
+    expect saved_diary(tab) == diary_of(seed, saved)
+  }
+
+  for seat, tab in tabs { expect_afternoons(tab, held[seat].size) }
 }
