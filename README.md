@@ -27,6 +27,7 @@ These must always hold:
 - If you take one kind of line on a term's first five afternoons, the fifth result warns you of it,
   and of no other.
 - A warning never changes a title.
+- When a save fails, you're told, and once there's room again your picks are saved.
 
 **Habits.** These rules judge a term, or All afternoons, on its own afternoons. A kind's *excess* is
 how many more times you followed it than it won. After n afternoons, from eight on, a habit is named
@@ -80,6 +81,12 @@ heading, and its buttons or countdown. That holds in practice too. The page goes
 watching starts, and on coming back from the report. The key, the result and smaller windows may need
 scrolling. From 390 by 664 up, the report opens with its title and Back to the hall in view. It never
 scrolls sideways on a phone.
+
+**A failed save.** The tab plays on, and its next save that works keeps its unsaved picks too, even if
+the storage was cleared meanwhile. But when another tab saves, the saved diary stands: this tab's
+unsaved picks go, and it follows that diary and saves as any tab does. A race or a result stays on
+show, Back to the hall leads to that diary's next afternoon if the pick has gone, and a look back at
+such a pick ends.
 
 **A lost diary.** If the page opens on a saved diary that can't be read, it says so, and a new one
 begins. The notice goes when watching starts, or when another tab saves a diary that can be read.
@@ -202,6 +209,8 @@ are checked against their halls only to offer Look back, so a consistent edit by
   or practice. A tab that missed another's pick moves on to the next afternoon when you join, and
   runs no race. A browser has no lock on its storage, so of two saves within a few milliseconds, one
   may be lost.
+- Saving after a failed save. Two tabs pick, start over and reload at random while the storage fills
+  and empties, and are compared with a model.
 
 ## Stet's parts
 

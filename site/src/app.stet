@@ -16,11 +16,10 @@ claim before Storage.set { dialog.confirm returned true or Stage.join returned s
 
 // Only these turn the stage to another real afternoon.
 claim never uses Stage.turn_to except [
-  game.join,
   game.begin_next_afternoon,
   game.return_to_hall,
   game.start_over,
-  game.follow_other_tab,
+  game.follow_saved_diary,
 ]
 
 view Page() {

@@ -1,6 +1,7 @@
 // The page's state: the saved diary, the afternoon that's on show, and the clock that drives it.
 import storage
-import ./diary { Date, Diary }
+import ./afternoon { Afternoon }
+import ./diary { Date, Diary, Entry }
 import ./hall { Desk }
 import ./lure { Lure }
 import ./stage { Stage }
@@ -16,12 +17,19 @@ pub table Screen | label: Str {
 
 pub var screen = Screen.hall
 
+// A slot whose save has failed stops hearing other tabs. So one slot only reads the diary, and
+// another only writes it.
 var blank_diary = new_diary()
-live saved = storage.slot("diary", @blank_diary, on.outside_change: follow_other_tab())
+live saved = storage.slot("diary", @blank_diary, on.outside_change: follow_saved_diary())
+live writer = storage.slot("diary", @blank_diary)
 
-pub live entries = @saved.value.entries
+// What this tab couldn't save is its diary, until the next save that works in any tab.
+var unsaved: Diary? = none
+live current = @unsaved else @saved.value
 
-var on_stage = Stage(@saved.value.next_date())
+pub live entries = @current.entries
+
+var on_stage = Stage(@current.next_date())
 pub live date = @on_stage.date
 pub live shown = @on_stage.shown()
 pub live cast = @on_stage.cast()
@@ -67,12 +75,13 @@ pub fn watch() {
 
 // The choice is saved at once, so reloading in the middle of a losing race doesn't undo it.
 pub fn join(desk: Desk) {
-  entry = @on_stage.join(desk) else return
-  played_on = @date
-  is_counted = @saved.change(it => it.record(played_on, entry))
-
   // A tab that was frozen may only now learn that another has played this afternoon.
-  if not is_counted { turn_to_next_date() }
+  @saved.read_again()
+
+  entry = @on_stage.join(desk) else return
+  var longer = @current
+  if not longer.record(@date, entry) { panic("only a diary's next afternoon can be at tea") }
+  save(longer)
 }
 
 pub fn skip() { @on_stage.skip() }
@@ -118,26 +127,40 @@ pub fn begin_next_hall() {
 }
 
 pub fn return_to_hall() {
-  if @on_stage.today.phase is :settled(_) { turn_to_next_date() }
+  is_over = match @on_stage.today.phase {
+    :settled(_) => true
+    :racing(_, _) => not has_pick(@date, @on_stage.today)
+    else => false
+  }
+
+  if is_over { turn_to_next_date() }
   enter_hall()
 }
 
 pub fn start_over() {
-  @saved.set(new_diary())
+  save(new_diary())
   turn_to_next_date()
   show(:hall)
 }
 
-// An afternoon that has been played or erased in another tab can't be played here.
-fn follow_other_tab() {
-  next = @saved.value.next_date()
+fn save(take changed: Diary) {
+  @writer.set(changed)
+  @saved.read_again()
+  @unsaved = if @writer.has_failed { changed } else { none }
+}
+
+fn follow_saved_diary() {
+  // Clearing the storage, as someone might to make room, isn't a save.
+  if @saved.found is not none { @unsaved = none }
+
+  // An afternoon that has been played or erased in another tab can't be played here.
+  next = @current.next_date()
   if next.seed != @date.seed or (@on_stage.today.chosen() is none and next != @date) {
     turn_to_next_date()
   }
 
-  // Nor can an erased afternoon be looked back at, or an erased term reported on.
-  if @detour is some(:looking_back(past))
-      and (past.seed != next.seed or past.number >= next.number) {
+  // Nor can a pick that's gone be looked back at, or an erased term reported on.
+  if @detour is some(:looking_back(past)) and not has_pick(past, @shown) {
     @on_stage.end_detour()
     enter_hall()
   }
@@ -147,9 +170,15 @@ fn follow_other_tab() {
   }
 }
 
-fn turn_to_next_date() { @on_stage.turn_to(@saved.value.next_date()) }
+// Whether the diary has the pick that was made in this afternoon.
+fn has_pick(played_on: Date, afternoon: Afternoon) -> Bool {
+  desk = afternoon.chosen() else return false
+  played_on.seed == @current.seed and @entries.get(played_on.number) == Entry(afternoon.hall, desk)
+}
 
-fn date_of(number: Size) -> Date { Date { seed: @saved.value.seed, number } }
+fn turn_to_next_date() { @on_stage.turn_to(@current.next_date()) }
+
+fn date_of(number: Size) -> Date { Date { seed: @current.seed, number } }
 
 fn enter_hall() {
   show(:hall)
