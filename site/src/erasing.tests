@@ -3,7 +3,7 @@ import json
 import test_tabs { BrowserTab, css, open_blank_tab, wait }
 import ./diary { Diary, Entry }
 import ./playing { saved_diary }
-import ./samples { learner }
+import ./samples { learner, term_of }
 
 with test_tabs
 
@@ -56,4 +56,46 @@ test "a second press on Start over erases nothing, and a press on Erase does" {
   expect tab.is_visible("Afternoon 1 of 8") and tab.is_visible("Start watching")
   tab.click("Report")
   expect tab.is_visible("Play 8 more afternoons to earn your title.")
+}
+
+// In pixels. A browser gives a finger's near miss to the button beside it.
+const finger_reach = 20.0
+
+// The report only scrolls up and down, so buttons that share no column can never meet.
+test "Erase is well to one side of Start over, in any window and with any report" {
+  set_time_limit(120s)
+  (afternoons, is_touch) = (each(0, 8, 200), each(false, true))
+  tab = open_device(term_of([0]).repeat(afternoons), is_touch)
+
+  // During a diary's first race, the report has Start over but no list of terms.
+  tab.click("Start watching")
+  wait(16s)
+  tab.click(css(".desk-0 .join"))
+  tab.click("Report")
+  tab.click("Start over")
+  for width in [240, 320, 390, 480, 640, 768, 991, 992, 1024, 1180, 1280, 1366, 1920, 3840] {
+    for height in [320, 750] {
+      tab.resize(width, height)
+      asking = tab.bounding_box(css("button", text: "Start over"))
+      erasing = tab.bounding_box("Erase")
+      gap = max(erasing.x - asking.x - asking.width, asking.x - erasing.x - erasing.width)
+      expect gap >= finger_reach
+    }
+  }
+}
+
+test "Enter on Start over, however often, erases nothing, but the keyboard can reach Erase" {
+  entries = learner(afternoons: 8)
+  tab = open_device(entries, false)
+  tab.click("Report")
+  tab.focus("Start over")
+  for _ in 0..5 {
+    tab.press("enter")
+    wait(600ms)
+  }
+
+  expect saved_diary(tab).entries == entries and tab.is_focused("Cancel")
+  tab.press("tab")
+  tab.press("enter")
+  expect saved_diary(tab).entries.is_empty()
 }

@@ -65,8 +65,9 @@ function letTimersBeHeld() {
   }, delay);
 }
 
-// Runs `steps` on the page, with motion on and `diary` saved.
-export async function withPage({ width, height, diary }, steps) {
+// Runs `steps` on the page, with `diary` saved. `media` sets media features, and motion is on unless
+// it says otherwise.
+export async function withPage({ width, height, diary, media }, steps) {
   const server = await serve(process.env.SITE);
   const profile = await mkdtemp(join(tmpdir(), "quicker-line-"));
   const browser = launch(profile);
@@ -75,11 +76,12 @@ export async function withPage({ width, height, diary }, steps) {
     const { sessionId } = await browser.send("Target.attachToTarget", { targetId, flatten: true });
     const page = new Page((method, params) => browser.send(method, params, sessionId));
     const screen = { width, height, deviceScaleFactor: 1, mobile: false };
-    const motion = { name: "prefers-reduced-motion", value: "no-preference" };
+    const settings = Object.entries({ "prefers-reduced-motion": "no-preference", ...media });
+    const features = settings.map(([name, value]) => ({ name, value }));
     const source = `localStorage.diary = ${JSON.stringify(diary)}; (${letTimersBeHeld})()`;
     await page.send("Page.enable");
     await page.send("Emulation.setDeviceMetricsOverride", screen);
-    await page.send("Emulation.setEmulatedMedia", { features: [motion] });
+    await page.send("Emulation.setEmulatedMedia", { features });
     await page.send("Page.addScriptToEvaluateOnNewDocument", { source });
 
     const loaded = browser.hear("Page.loadEventFired");
@@ -130,6 +132,17 @@ class Page {
     }, milliseconds);
   }
 
+  // Holds every animation at this much time after its start, however slow the machine is.
+  freezeAt(milliseconds) {
+    return this.run(async milliseconds => {
+      for (const animation of document.getAnimations()) {
+        animation.pause();
+        animation.currentTime = milliseconds;
+      }
+      await new Promise(requestAnimationFrame);
+    }, milliseconds);
+  }
+
   // How many of the matches have an animation or a transition that's under way or yet to begin.
   countMoving(selector) {
     return this.run(selector => {
@@ -143,6 +156,17 @@ class Page {
       const buttons = [...document.querySelectorAll("button")];
       buttons.find(button => (button.ariaLabel ?? button.textContent) === label).click();
     }, label);
+  }
+
+  // Clicks the middle of a match that's in view, where `press` would reach a button that's covered.
+  async click(selector) {
+    const point = await this.run(selector => {
+      const { x, y, width, height } = document.querySelector(selector).getBoundingClientRect();
+      return { x: x + width / 2, y: y + height / 2 };
+    }, selector);
+    for (const type of ["mousePressed", "mouseReleased"]) {
+      await this.send("Input.dispatchMouseEvent", { type, ...point, button: "left", clickCount: 1 });
+    }
   }
 
   texts(selector) {
