@@ -28,6 +28,7 @@ These must always hold:
   and of no other.
 - A warning never changes a title.
 - When a save fails, you're told, and once there's room again your picks are saved.
+- A repeated tap on Start over never erases your diary.
 
 **Habits.** These rules judge a term, or All afternoons, on its own afternoons. A kind's *excess* is
 how many more times you followed it than it won. After n afternoons, from eight on, a habit is named
@@ -81,6 +82,10 @@ heading, and its buttons or countdown. That holds in practice too. The page goes
 watching starts, and on coming back from the report. The key, the result and smaller windows may need
 scrolling. From 390 by 664 up, the report opens with its title and Back to the hall in view. It never
 scrolls sideways on a phone.
+
+**Start over.** Erase opens well to one side of it. A page that's been pinched larger can still pan
+Erase under the finger, so for its first 1.2 seconds Erase is also dimmed, and takes no tap or click.
+The keyboard doesn't have to wait.
 
 **A failed save.** The tab plays on, and its next save that works keeps its unsaved picks too, even if
 the storage was cleared meanwhile. But when another tab saves, the saved diary stands: this tab's
@@ -202,6 +207,9 @@ are checked against their halls only to offer Look back, so a consistent edit by
     race will find them. The walk itself isn't checked.
   - Ledgers are blank before watching starts, and at minutes 0 and 10 of the race each trail shows
     just the minutes that have passed.
+- A second press on Start over erases nothing, by touch, mouse or keyboard. The room between it and
+  Erase is measured at 14 widths from 240 to 3840 pixels, and test/second_tap.mjs tries Erase's first
+  second.
 - A click or a tap anywhere on a lane joins that line.
 - The page's timer, its saving and the notice of a lost diary. A browser that's killed can lose its
   last minute of picks.

@@ -58,3 +58,16 @@
 .terms button.choice[aria-current="true"] { background: var(--ink); color: var(--cream); }
 .terms nav { flex-wrap: nowrap; justify-content: center; gap: 0; margin-top: 0.4rem; }
 .terms nav > * { flex: 0 1 2.25rem; min-width: 0; padding-inline: 0; }
+
+/* A repeated tap on Start over must never land on Erase, which opens to the right of the window's
+   middle. So Start over keeps to the left half, or in a wide report to the far right. */
+.parchment footer button { max-width: calc(50% - 1rem); white-space: normal; }
+
+@media (width >= 62rem) {
+  .parchment:has(.terms) footer { justify-content: end; }
+}
+
+/* A page that's been pinched larger pans to the question, and can still put Erase under the finger.
+   So at first it takes no tap or click. */
+dialog.confirm .danger { animation: out-of-reach 1.2s; }
+@keyframes out-of-reach { from, to { filter: opacity(0.5); pointer-events: none; } }
