@@ -1,6 +1,6 @@
 #!/usr/bin/env node
-// Plays the known hall on a wide screen and a phone, and checks what the player can really see.
-// site/src/playing.tests has that hall's figures.
+// Plays the known hall on a wide screen and a phone, in ordinary and forced colors, and checks what
+// the player can really see. site/src/playing.tests has that hall's figures.
 import assert from "node:assert/strict";
 import { withPage } from "./support/browser.mjs";
 
@@ -26,8 +26,10 @@ async function colorInKey(page, label) {
   const [swatch] = await page.boxes(`.legend span:nth-child(${entry + 1}) i`);
   await page.run(() => document.querySelector(".legend").scrollIntoView());
   const colors = await blocksIn(page, swatch);
+  const [background] = await blocksIn(page, { ...swatch, x: swatch.x + swatch.width + 1, width: 4 });
   await page.run(() => scrollTo(0, 0));
   assert.equal(colors.length, 1, `“${label}” has one color in the key`);
+  assert.notEqual(colors[0], background, `“${label}” stands out from its background in the key`);
   return colors[0];
 }
 
@@ -130,11 +132,17 @@ async function play(page) {
 setTimeout(() => assert.fail("the page stopped getting anywhere"), 300_000).unref();
 
 const windows = [[1280, 800], [390, 664]];
-await Promise.all(windows.map(async ([width, height]) => {
+const colorSettings = [
+  { "forced-colors": "none" },
+  { "forced-colors": "active", "prefers-color-scheme": "light" },
+  { "forced-colors": "active", "prefers-color-scheme": "dark" },
+];
+
+await Promise.all(windows.flatMap(([width, height]) => colorSettings.map(async media => {
   try {
-    await withPage({ width, height, diary }, play);
+    await withPage({ width, height, diary, media }, play);
   } catch (error) {
-    console.error(`At ${width} by ${height}:`, error);
+    console.error(`At ${width} by ${height}, with ${JSON.stringify(media)}:`, error);
     process.exitCode = 1;
   }
-}));
+})));
