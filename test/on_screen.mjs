@@ -5,6 +5,7 @@ import assert from "node:assert/strict";
 import { withPage } from "./support/browser.mjs";
 
 const diary = `{"seed":1,"entries":[]}`;
+const heard = ["35", "43", "1125", "2322"];
 const waiting = ["245552", "1111112", "5666", "4515324"];
 const longestWait = 62;
 
@@ -33,17 +34,40 @@ async function colorInKey(page, label) {
   return colors[0];
 }
 
-async function checkLedgerAgainstKey(page) {
+// `queues` has the scrolls of each petition that each line's tape should show.
+async function checkTapesAgainstKey(page, tape, queues) {
   const greeting = await colorInKey(page, "Greeting a petitioner");
   const reading = await colorInKey(page, "Reading one scroll");
   assert.notEqual(greeting, reading, "greeting and reading have different colors");
 
-  const [petition] = await page.boxes(".desk-0 .ledger .blocks");
-  assert.deepEqual(
-    await blocksIn(page, petition),
-    [greeting, reading, reading, reading],
-    "Osric’s first petition is a greeting and three scrolls, in the key’s colors",
-  );
+  for (const [desk, queue] of queues.entries()) {
+    const petitions = [];
+    for (const box of await page.boxes(`.desk-${desk} ${tape} .blocks`)) {
+      petitions.push(await blocksIn(page, box));
+    }
+
+    assert.deepEqual(
+      petitions,
+      [...queue].map(scrolls => [greeting, ...Array(Number(scrolls)).fill(reading)]),
+      `each petition in line ${desk}’s ${tape} is a greeting and its scrolls, in the key’s colors`,
+    );
+  }
+}
+
+// An element with nothing in it is there for its color, whatever its class.
+async function checkEveryMarkShows(page) {
+  const marks = ".play :empty:not(svg *, .floor)";
+  const boxes = await page.boxes(marks);
+  assert.notEqual(boxes.length, 0);
+
+  const [whole] = await page.boxes(".play");
+  const [shown, hidden] = await page.pixelsWithAndWithout(marks, whole);
+  const blank = boxes.filter(box => {
+    const x = Math.floor(box.x + box.width / 2) - Math.round(whole.x);
+    const y = Math.floor(box.y + box.height / 2) - Math.round(whole.y);
+    return shown[y][x] === hidden[y][x];
+  });
+  assert.equal(blank.length, 0, `${blank.length} of ${boxes.length} marks can’t be seen`);
 }
 
 // Each petitioner who can be seen in a line, from left to right.
@@ -115,7 +139,8 @@ async function play(page) {
   assert.notEqual(await page.countMoving(".teacup"), 0, "motion is on");
   await page.freezeAfter(2000);
   const linesAtTea = await checkLinesAtTea(page);
-  await checkLedgerAgainstKey(page);
+  await checkEveryMarkShows(page);
+  await checkTapesAgainstKey(page, ".ledger", heard);
 
   await page.holdTimersAt(".stopwatch strong", "0 min");
   await page.press("Join Maud’s line");
@@ -127,6 +152,12 @@ async function play(page) {
   await page.waitForText(".stopwatch strong", "10 min");
   await page.freezeAfter(500);
   await checkTrailsEndAt(page, 10);
+
+  await page.press("Skip");
+  await page.waitForText("h2", "You picked the quickest line!");
+  await page.freezeAfter(1000);
+  await checkEveryMarkShows(page);
+  await checkTapesAgainstKey(page, ".trail", waiting);
 }
 
 setTimeout(() => assert.fail("the page stopped getting anywhere"), 300_000).unref();

@@ -185,11 +185,13 @@ class Page {
     }, selector);
   }
 
-  // The colors in a box that's in view, as rows of numbers such as 0xe59a2b.
+  // The colors in a box, as rows of numbers such as 0xe59a2b.
   async pixels(box) {
     const clip = { scale: 1 };
     for (const side of ["x", "y", "width", "height"]) clip[side] = Math.round(box[side]);
-    const { data } = await this.send("Page.captureScreenshot", { clip });
+    const foot = box.y + box.height;
+    const captureBeyondViewport = await this.run(foot => foot > scrollY + innerHeight, foot);
+    const { data } = await this.send("Page.captureScreenshot", { clip, captureBeyondViewport });
     return this.run(async png => {
       const bytes = Uint8Array.from(atob(png), character => character.charCodeAt(0));
       const picture = await createImageBitmap(new Blob([bytes]));
@@ -204,9 +206,8 @@ class Page {
     }, data);
   }
 
-  // The columns of a box in which any match can be seen, which are those that change when the
-  // matches are hidden. Nothing in the box may be moving.
-  async columnsShowing(selector, box) {
+  // A box's pixels as they are, and with the matches hidden. Nothing in the box may be moving.
+  async pixelsWithAndWithout(selector, box) {
     const setVisibility = (selector, value) => {
       for (const element of document.querySelectorAll(selector)) element.style.visibility = value;
     };
@@ -214,6 +215,12 @@ class Page {
     await this.run(setVisibility, selector, "hidden");
     const hidden = await this.pixels(box);
     await this.run(setVisibility, selector, "");
+    return [shown, hidden];
+  }
+
+  // The columns of a box in which any match can be seen.
+  async columnsShowing(selector, box) {
+    const [shown, hidden] = await this.pixelsWithAndWithout(selector, box);
     return [...shown[0].keys()].filter(x => shown.some((row, y) => row[x] !== hidden[y][x]));
   }
 }
