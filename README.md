@@ -83,6 +83,9 @@ watching starts, and on coming back from the report. The key, the result and sma
 scrolling. From 390 by 664 up, the report opens with its title and Back to the hall in view. It never
 scrolls sideways on a phone.
 
+**High contrast.** With forced colors, the blocks of a ledger, a trail, a sum and the key keep their
+own two colors, and get a black edge.
+
 **Start over.** Erase opens well to one side of it. A page that's been pinched larger can still pan
 Erase under the finger, so for its first 1.2 seconds Erase is also dimmed, and takes no tap or click.
 The keyboard doesn't have to wait.
@@ -201,8 +204,10 @@ are checked against their halls only to offer Look back, so a consistent edit by
   So is the return to the top after a scrolled result or report, in fewer windows. A practice is
   tried throughout at 390 by 664, and at tea in 28 windows with a touch screen.
 - What can really be seen, from the pixels of the built page on a wide screen and a phone, in one
-  hall. That's test/on_screen.mjs, which `stet test --scripts` runs.
-  - A ledger's colors are those of the key, and the two differ.
+  hall, with ordinary colors and with forced ones, light and dark. That's test/on_screen.mjs, which
+  `stet test --scripts` runs.
+  - Each petition in a ledger or a trail is a greeting and its scrolls, in the key's colors. Those
+    differ from each other and from their background.
   - Two seconds into tea, just those who are waiting can be seen, and each stands still where the
     race will find them. The walk itself isn't checked.
   - Ledgers are blank before watching starts, and at minutes 0 and 10 of the race each trail shows

@@ -7,6 +7,11 @@
 i.greeting { background: var(--greeting); }
 i.reading { background: var(--reading); }
 
+/* A block is nothing but its color, so it keeps that. Its edge makes it plain on a light page. */
+@media (forced-colors: active) {
+  i.greeting, i.reading { forced-color-adjust: none; box-shadow: inset 0 0 0 1px black; }
+}
+
 .took { display: block; color: var(--faded-ink); font-size: 0.78rem; text-align: center; white-space: nowrap; }
 @container (width < 2.4rem) { .took .unit { font-size: 0; } }
 
