@@ -1,0 +1,58 @@
+// Coming back to the hall from a report that's been scrolled.
+import json
+import test_tabs { BrowserTab, css, open_blank_tab, wait }
+import ./diary { Diary }
+import ./samples { learner }
+
+with test_tabs
+
+fn open_phone(width: Int, height: Int) -> BrowserTab {
+  tab = open_blank_tab()
+  tab.add_touch_screen()
+  tab.resize(width, height)
+  tab.store(:local, "diary", json.encode(Diary { seed: 1, entries: learner(afternoons: 8) }))
+  tab.visit("/")
+  tab
+}
+
+fn scroll_down(tab: BrowserTab, pixels: F64) {
+  tab.scroll_by(css(".masthead"), 0.0, pixels)
+  wait(1s)
+  expect tab.bounding_box(css(".masthead")).y < 0.0
+}
+
+fn expect_hall_from_top(tab: BrowserTab) {
+  wait(1s)
+  expect tab.is_visible(css(".hall")) and tab.bounding_box(css(".masthead")).y == 0.0
+}
+
+type Way = hall_tab | reload | erase
+
+test "the hall shows from its top after the Hall tab, a reload or Erase" {
+  set_time_limit(120s)
+  (width, height) = each((390, 664), (375, 553))
+  way = each(Way.hall_tab, :reload, :erase)
+  tab = open_phone(width, height)
+  tab.click("Report")
+  scroll_down(tab, if way == :hall_tab { 35.0 } else { 5000.0 })
+  match way {
+    :hall_tab => {
+      // A click would scroll the whole tab into view first.
+      tab.point_at("Hall", 10.0, tab.bounding_box("Hall").height - 3.0)
+      tab.pointer_down()
+      tab.pointer_up()
+    }
+    :reload => tab.reload()
+    :erase => {
+      tab.click("Start over")
+      wait(2s)
+      tab.click("Erase")
+    }
+  }
+
+  expect_hall_from_top(tab)
+  for control in ["Hall", "Report", "Start watching"] {
+    box = tab.bounding_box(control)
+    expect 0.0 <= box.y <= F64(height) - box.height
+  }
+}
