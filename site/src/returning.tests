@@ -56,3 +56,32 @@ test "the hall shows from its top after the Hall tab, a reload or Erase" {
     expect 0.0 <= box.y <= F64(height) - box.height
   }
 }
+
+// The keyboard finds every control, even one that's added later, and presses it without scrolling.
+test "whichever of the report's controls leads to the hall, it shows from its top" {
+  set_time_limit(120s)
+  tab = open_phone(375, 553)
+  var ways = 0
+  for stop in 0..40 {
+    tab.click("Hall")
+    tab.click("Report")
+    for _ in 0..stop { tab.press("tab") }
+    scroll_down(tab, 5000.0)
+    is_last = tab.is_focused("Start over")
+    tab.press(if stop == 0 { "left" } else { "enter" })
+    if is_last {
+      tab.press("tab")
+      tab.press("enter")
+    }
+
+    if not tab.is_visible(css(".report")) {
+      expect_hall_from_top(tab)
+      ways += 1
+    }
+
+    if is_last { break }
+  }
+
+  // These are the Hall tab, Back to the hall, four practices, eight looks back and Erase.
+  expect ways == 15
+}
