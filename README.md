@@ -29,6 +29,7 @@ These must always hold:
 - A warning never changes a title.
 - When a save fails, you're told, and once there's room again your picks are saved.
 - A repeated tap on Start over never erases your diary.
+- However you get from the report to the hall, it shows from its top.
 
 **Habits.** These rules judge a term, or All afternoons, on its own afternoons. A kind's *excess* is
 how many more times you followed it than it won. After n afternoons, from eight on, a habit is named
@@ -79,9 +80,9 @@ practice.
 **What's in view.** In a window of at least 390 by 664, the preview, tea and the race need no
 scrolling to see the four clerks with their ledgers, lines and Join buttons, the announcement's
 heading, and its buttons or countdown. That holds in practice too. The page goes back to its top when
-watching starts, and on coming back from the report. The key, the result and smaller windows may need
-scrolling. From 390 by 664 up, the report opens with its title and Back to the hall in view. It never
-scrolls sideways on a phone.
+watching starts, on coming back from the report and on a reload. The key, the result and smaller
+windows may need scrolling. From 390 by 664 up, the report opens with its title and Back to the hall
+in view. It never scrolls sideways on a phone.
 
 **High contrast.** With forced colors, the blocks of a ledger, a trail, a sum and the key keep their
 own two colors, and get a black edge.
@@ -203,6 +204,8 @@ are checked against their halls only to offer Look back, so a consistent edit by
   390 by 664 up, most of them with a touch screen too, with the browser's text at its usual size.
   So is the return to the top after a scrolled result or report, in fewer windows. A practice is
   tried throughout at 390 by 664, and at tea in 28 windows with a touch screen.
+- The hall shows from its top after each control of a scrolled report that leads there, and after a
+  reload. That's tried at 375 by 553, and in part at 390 by 664.
 - What can really be seen, from the pixels of the built page on a wide screen and a phone, in one
   hall, with ordinary colors and with forced ones, light and dark. That's test/on_screen.mjs, which
   `stet test --scripts` runs.

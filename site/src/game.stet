@@ -1,4 +1,5 @@
 // The page's state: the saved diary, the afternoon that's on show, and the clock that drives it.
+import browser
 import storage
 import ./afternoon { Afternoon }
 import ./diary { Date, Diary, Entry }
@@ -54,6 +55,9 @@ pub live minute_length = if @shown.chosen() is none {
   whole_race / @shown.hall.longest_wait()
 }
 
+// The page always opens on the hall, so the browser mustn't put back the report's scroll.
+task forget_scroll { window.history.scroll_restoration = :manual }
+
 task run_clock {
   run while @shown.is_running() and @screen == :hall
   restart on @minute_length
@@ -93,7 +97,7 @@ pub fn begin_next_afternoon() {
 
 pub fn show(wanted: Screen) {
   match wanted {
-    :hall => @screen = :hall
+    :hall => enter_hall()
     :report => show_report(terms.opening_scope(@listed_terms))
   }
 }
@@ -140,7 +144,7 @@ pub fn return_to_hall() {
 pub fn start_over() {
   save(new_diary())
   turn_to_next_date()
-  show(:hall)
+  enter_hall()
 }
 
 fn save(take changed: Diary) {
@@ -181,7 +185,7 @@ fn turn_to_next_date() { @on_stage.turn_to(@current.next_date()) }
 fn date_of(number: Size) -> Date { Date { seed: @current.seed, number } }
 
 fn enter_hall() {
-  show(:hall)
+  @screen = :hall
   scroll_to_top()
 }
 
