@@ -6,6 +6,7 @@ import ./dealer { deal }
 import ./diary { Diary, Entry }
 import ./hall { Desk }
 import ./playing { erase_in, findings, open_at_tea, open_game, saved_diary }
+import ./scene { expect_all_four_in_view }
 
 with test_tabs
 
@@ -32,6 +33,10 @@ fn join_maud_in_new_tab() -> BrowserTab {
   tab
 }
 
+const pick_notice = "This pick couldn’t be saved on this device."
+
+fn speaks_of_saving(tab: BrowserTab) -> Bool { tab.screen().contains("saved") }
+
 test "a term is saved once there's room, whether or not another tab has saved meanwhile" {
   set_time_limit(120s)
   (has_other_tab, right, lost) = each((true, "3 of 8", "100 min"), (false, "2 of 8", "113 min"))
@@ -41,6 +46,7 @@ test "a term is saved once there's room, whether or not another tab has saved me
   for _ in 2..=8 {
     join_next(tab, 0)
     tab.click("Skip")
+    expect not speaks_of_saving(tab)
   }
 
   tab.click("Read your report")
@@ -78,6 +84,47 @@ test "a tab with an unsaved pick follows another tab's Start over, and saves in 
   join_next(tab, 2)
   tab.reload()
   expect tab.is_visible("Afternoon 2 of 8") and saved_diary(tab).seed != 1
+}
+
+// If anything else is in the way, pointing either fails or scrolls the page.
+fn expect_lanes_uncovered(tab: BrowserTab) {
+  for desk in 0..4 {
+    lane = css(".desk-{desk}")
+    box = tab.bounding_box(lane)
+    for (across, down) in [(0.05, 0.1), (0.95, 0.1), (0.5, 0.5), (0.05, 0.9), (0.95, 0.9)] {
+      tab.point_at(lane, across * box.width, down * box.height)
+    }
+  }
+
+  expect tab.bounding_box(css(".masthead")).y == 0.0
+}
+
+test "each result says if its pick couldn't be saved, and no notice covers a clerk" {
+  set_time_limit(120s)
+  phone = (390, 664)
+  tab = join_tancred_unsaved()
+  tab.resize(phone.0, phone.1)
+  expect tab.is_visible("A ghost beat you by 13 minutes") and speaks_of_saving(tab)
+
+  tab.click("Next afternoon")
+  expect_lanes_uncovered(tab)
+  wait(16s)
+  expect_all_four_in_view(tab, phone, ["Watch again"], ".join")
+  expect_lanes_uncovered(tab)
+  tab.click(css(".desk-0 .join"))
+  expect_all_four_in_view(tab, phone, ["Skip", "Next afternoon"], ".stopwatch")
+  expect_lanes_uncovered(tab)
+  tab.click("Skip")
+  expect tab.is_visible("A ghost beat you by 33 minutes") and tab.is_visible(pick_notice)
+
+  tab.set_storage_full(false)
+  join_next(tab, 0)
+  tab.click("Skip")
+  expect not speaks_of_saving(tab)
+  tab.reload()
+  expect tab.is_visible("Afternoon 4 of 8")
+  tab.click("Report")
+  expect findings(tab)[2..] == ["0 of 3", "58 min"]
 }
 
 fn diary_of(seed: u32, desks: [Desk]) -> Diary {

@@ -82,7 +82,7 @@ test "a wide screen shows all four lines at once" {
 }
 
 // `controls` is what the announcement offers, and `ends` is what each lane ends with.
-fn expect_all_four_in_view(tab: BrowserTab, size: (Int, Int), controls: List<Text>, ends: Str) {
+pub fn expect_all_four_in_view(tab: BrowserTab, size: (Int, Int), controls: List<Text>, ends: Str) {
   window = BoundingBox { x: 0.0, y: 0.0, width: F64(size.0), height: F64(size.1) }
   expect tab.texts(css(".actions > *")) == controls
   announced = tab.bounding_boxes(css(".announcement > *, .actions > *"))
