@@ -5,8 +5,9 @@ import test_tabs { BrowserTab, css, open_tab, wait }
 import ./dealer { deal }
 import ./diary { Diary, Entry }
 import ./hall { Desk }
-import ./playing { erase_in, findings, open_at_tea, open_game, saved_diary }
-import ./scene { expect_all_four_in_view }
+import ./playing { erase_in, findings, open_at_tea, open_game, saved_diary, warnings }
+import ./samples { desk_of, learner }
+import ./scene { expect_all_four_in_view, expect_any_roomy_window_fits }
 
 with test_tabs
 
@@ -34,6 +35,7 @@ fn join_maud_in_new_tab() -> BrowserTab {
 }
 
 const pick_notice = "This pick couldn’t be saved on this device."
+const erase_notice = "Start over couldn’t be saved on this device, so a reload may undo it."
 
 fn speaks_of_saving(tab: BrowserTab) -> Bool { tab.screen().contains("saved") }
 
@@ -127,6 +129,48 @@ test "each result says if its pick couldn't be saved, and no notice covers a cle
   expect findings(tab)[2..] == ["0 of 3", "58 min"]
 }
 
+test "the notice leaves room for the race in any window, and for a result's warning" {
+  set_time_limit(120s)
+  tab = open_at_tea(entries: learner(afternoons: 4))
+  tab.set_storage_full(true)
+  tab.click(css(".desk-{desk_of(4, :fewest_heads)} .join"))
+  expect tab.is_visible(pick_notice)
+  expect_any_roomy_window_fits(tab, ["Skip", "Next afternoon"], ".stopwatch")
+
+  tab.click("Skip")
+  expect warnings(tab).size == 1
+  for width in [320, 390, 640, 992, 1280] {
+    tab.resize(width, 664)
+    notice = tab.bounding_box(css(".unsaved"))
+    expect 0.0 <= notice.y <= 664.0 - notice.height and not tab.overflows_horizontally(css("html"))
+    others = tab.bounding_boxes(css(".announcement h2, .actions button, .lane"))
+    expect not others.any(box => box.overlaps(notice))
+    expect tab.bounding_box(css(".forming")).y >= notice.y + notice.height - 0.1
+  }
+}
+
+test "a failed pick's notice stays with its own afternoon" {
+  tab = join_tancred_unsaved()
+  tab.click("Report")
+  tab.click("Look back at afternoon 1")
+  expect not speaks_of_saving(tab)
+  tab.click("Back to the report")
+  tab.click("Practice Head count")
+  wait(16s)
+  tab.click(css(".desk-0 .join"))
+  tab.click("Skip")
+  expect not speaks_of_saving(tab)
+
+  // It's still true when another tab's pick has taken its place.
+  tab.set_storage_full(false)
+  _ = join_maud_in_new_tab()
+  tab.click("Report")
+  tab.click("Hall")
+  expect tab.is_visible("A ghost beat you by 13 minutes") and tab.is_visible(pick_notice)
+  tab.click("Next afternoon")
+  expect not speaks_of_saving(tab)
+}
+
 fn diary_of(seed: u32, desks: [Desk]) -> Diary {
   Diary { seed, entries: List.filled_by(desks.size, day => Entry(deal(seed, day), desks[day])) }
 }
@@ -182,7 +226,7 @@ fn expect_afternoons(tab: BrowserTab, played: Int) {
   expect tab.is_visible("Afternoon {played + 1} of {played / 8 * 8 + 8}")
 }
 
-test "with room, every pick is saved and both tabs follow, whatever failed before" {
+test "every change is saved and followed by both tabs, or else the player is told" {
   set_time_limit(120s)
   var rng = random.new(each(0..12))
   tabs = [open_game(), open_tab("/")]
@@ -200,12 +244,15 @@ test "with room, every pick is saved and both tabs follow, whatever failed befor
       :pick => {
         desk = Desk(rng.below(4))
         join_next(tab, desk)
+        expect speaks_of_saving(tab) == is_full
         tab.click("Skip")
+        expect speaks_of_saving(tab) == is_full and tab.is_visible(pick_notice) == is_full
         held[seat].push(desk)
       }
       :start_over => {
         if held[seat].is_empty() { continue }
         erase_in(tab)
+        expect speaks_of_saving(tab) == is_full and tab.is_visible(erase_notice) == is_full
         held[seat].clear()
         has_own_seed[seat] = true
       }

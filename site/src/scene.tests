@@ -138,7 +138,7 @@ test "all four clerks are in view through the preview, tea and the race" {
 const roomy_widths = [390, 500, 639, 640, 991, 992, 1920]
 const roomy_heights = [664, 720, 830, 950]
 
-fn expect_any_roomy_window_fits(tab: BrowserTab, controls: List<Text>, ends: Str) {
+pub fn expect_any_roomy_window_fits(tab: BrowserTab, controls: List<Text>, ends: Str) {
   for width in roomy_widths {
     for height in roomy_heights {
       tab.resize(width, height)

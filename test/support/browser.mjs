@@ -65,9 +65,9 @@ function letTimersBeHeld() {
   }, delay);
 }
 
-// Runs `steps` on the page, with `diary` saved. `media` sets media features, and motion is on unless
-// it says otherwise.
-export async function withPage({ width, height, diary, media }, steps) {
+// Runs `steps` on the page, with any `diary` saved. `media` sets media features, and motion is on
+// unless it says otherwise. `prepare` runs in the page, before its own code.
+export async function withPage({ width, height, diary, media, prepare = () => {} }, steps) {
   const server = await serve(process.env.SITE);
   const profile = await mkdtemp(join(tmpdir(), "quicker-line-"));
   const browser = launch(profile);
@@ -78,7 +78,8 @@ export async function withPage({ width, height, diary, media }, steps) {
     const screen = { width, height, deviceScaleFactor: 1, mobile: false };
     const settings = Object.entries({ "prefers-reduced-motion": "no-preference", ...media });
     const features = settings.map(([name, value]) => ({ name, value }));
-    const source = `localStorage.diary = ${JSON.stringify(diary)}; (${letTimersBeHeld})()`;
+    const saving = diary === undefined ? "" : `localStorage.diary = ${JSON.stringify(diary)};`;
+    const source = `${saving} (${letTimersBeHeld})(); (${prepare})()`;
     await page.send("Page.enable");
     await page.send("Emulation.setDeviceMetricsOverride", screen);
     await page.send("Emulation.setEmulatedMedia", { features });
