@@ -91,11 +91,15 @@ own two colors, and get a black edge.
 Erase under the finger, so for its first 1.2 seconds Erase is also dimmed, and takes no tap or click.
 The keyboard doesn't have to wait.
 
-**A failed save.** The tab plays on, and its next save that works keeps its unsaved picks too, even if
-the storage was cleared meanwhile. But when another tab saves, the saved diary stands: this tab's
-unsaved picks go, and it follows that diary and saves as any tab does. A race or a result stays on
-show, Back to the hall leads to that diary's next afternoon if the pick has gone, and a look back at
-such a pick ends.
+**A failed save.** If storage is full or blocked, a real afternoon's race and result say that its pick
+couldn't be saved. If Start over couldn't be, the hall says so until watching starts. Both are lines
+of the announcement, so they cover nothing.
+
+The tab plays on, and its next save that works keeps its unsaved picks too, even if the storage was
+cleared meanwhile. But when another tab saves, the saved diary stands: this tab's unsaved picks go,
+and it follows that diary and saves as any tab does. A race or a result stays on show unless the
+diary was erased. If its pick has gone, Back to the hall leads to the diary's next afternoon. A look
+back at a pick that has gone ends.
 
 **A lost diary.** If the page opens on a saved diary that can't be read, it says so, and a new one
 begins. The notice goes when watching starts, or when another tab saves a diary that can be read.
@@ -225,11 +229,13 @@ are checked against their halls only to offer Look back, so a consistent edit by
   or practice. A tab that missed another's pick moves on to the next afternoon when you join, and
   runs no race. A browser has no lock on its storage, so of two saves within a few milliseconds, one
   may be lost.
-- Saving after a failed save. Two tabs pick, start over and reload at random while the storage fills
-  and empties, and are compared with a model.
+- Telling of a failed save, and saving after one. Two tabs pick, start over and reload at random while
+  the storage fills and empties, and are compared with a model. The notice leaves all four clerks in
+  view, and test/blocked_storage.mjs plays with no storage at all.
 
 ## Stet's parts
 
 The page uses the look, icons, tabs and dialog, and extra/data_table for the terms and their
 afternoons. It leaves shortcuts and tooltips, since it has only labeled buttons. It leaves toasts,
 since the notice of a lost diary has to go when watching starts, and the page can't take a toast back.
+A toast would also cover a line, as would the storage library's own notice of a failed save.

@@ -22,7 +22,7 @@ pub var screen = Screen.hall
 // another only writes it.
 var blank_diary = new_diary()
 live saved = storage.slot("diary", @blank_diary, on.outside_change: follow_saved_diary())
-live writer = storage.slot("diary", @blank_diary)
+live writer = storage.slot("diary", @blank_diary, shows_notice: false)
 
 // What this tab couldn't save is its diary, until the next save that works in any tab.
 var unsaved: Diary? = none
@@ -47,6 +47,13 @@ pub var scope = Scope.term(0)
 // or another tab replaces it.
 var is_loss_news = @saved.is_unreadable
 pub live has_lost_diary = @is_loss_news and @saved.is_unreadable
+
+// The announcement tells of a failed save, since the slot's own notice would cover a line. Once a
+// line has been joined in the real afternoon, that pick is this tab's latest save.
+pub live is_pick_unsaved =
+  @writer.has_failed and @detour is none and @on_stage.today.chosen() is not none
+
+pub live is_erasure_unsaved = @unsaved is not none and @entries.is_empty()
 
 // How long a palace minute lasts on the screen.
 pub live minute_length = if @shown.chosen() is none {

@@ -25,6 +25,11 @@ view Announcement() {
       <h2>"Always in the wrong line?"</h2>
       <p>
         "Watch four palace clerks at work, then join the line that will get you to a desk first."
+        if game.is_erasure_unsaved {
+          <strong class="unsaved">
+            " Start over couldn’t be saved on this device, so a reload may undo it."
+          </strong>
+        }
       </p>
       if game.has_lost_diary {
         <p class="lost-diary">"Your saved afternoons couldn’t be read, so a new diary begins."</p>
@@ -40,7 +45,7 @@ view Announcement() {
     }
     :racing(chosen, _) => {
       <h2>"You join {clerk_name(game.cast, chosen)}’s line"</h2>
-      <p>"Your ghosts try the other three."</p>
+      <p>"Your ghosts try the other three."<UnsavedPick/></p>
     }
     :settled(chosen) => <Outcome chosen={chosen}/>
   }
@@ -52,12 +57,22 @@ view Outcome(chosen: Desk) {
 
   if @entry.is_right() {
     <h2 class="won">"You picked the quickest line!"</h2>
-    <p>"You took {@entry.followed.line}, and today it paid off."</p>
+    <p>"You took {@entry.followed.line}, and today it paid off."<UnsavedPick/></p>
   } else {
     <h2>"A ghost beat you by {@entry.minutes_lost()} minutes"</h2>
-    <p>"You took {@entry.followed.line}. The quickest was {@winner}’s, {@entry.winner.line}."</p>
+    <p>
+      "You took {@entry.followed.line}. The quickest was {@winner}’s, {@entry.winner.line}."
+      <UnsavedPick/>
+    </p>
   }
   <Warning lures={game.warning}/>
+}
+
+// The race says this too, since a reload would leave its result unseen.
+view UnsavedPick() {
+  if game.is_pick_unsaved {
+    <strong class="unsaved">" This pick couldn’t be saved on this device."</strong>
+  }
 }
 
 view Actions() {

@@ -10,7 +10,8 @@
 .announcement h2 { margin: 0; font: 700 1.5rem/1.2 var(--font-heading); }
 .announcement .won { color: #9fe3ae; }
 .announcement p { margin: 0.15rem 0 0; color: #dccde0; font-size: 0.95rem; line-height: 1.35; }
-.announcement :is(.lost-diary, .forming p) { color: var(--gold); font-weight: 700; }
+.announcement :is(.lost-diary, .unsaved, .forming p) { color: var(--gold); font-weight: 700; }
+.unsaved { display: block; }
 
 /* A warning can outgrow that height, but no lane can be joined by then. */
 @media (width >= 40rem) {
