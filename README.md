@@ -56,8 +56,8 @@ gauge is red only for a kind that the title on show names. If another tab erases
 the report goes to Term 1.
 
 **A running race.** Until its race ends in this tab, an afternoon doesn't count as played anywhere
-in the report. Its pick is already saved, so Start over is still offered. Afternoons that another tab
-plays meanwhile do count, each in its own term. A race is hidden only in its own tab.
+in the report. Its pick is already in the diary, so Start over is still offered. Afternoons that
+another tab plays meanwhile do count, each in its own term. A race is hidden only in its own tab.
 
 **Looking back.** A term's report lists its afternoons, and Look back shows one's result as it ended.
 A saved afternoon whose winner or waits disagree with its hall still counts, but has no Look back.
