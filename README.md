@@ -104,6 +104,11 @@ back at a pick that has gone ends.
 **A lost diary.** If the page opens on a saved diary that can't be read, it says so, and a new one
 begins. The notice goes when watching starts, or when another tab saves a diary that can be read.
 
+## Known limits
+
+- At tea, a slow second tap on the foot of Back to the hall can join the first line, for good.
+- The report's gauges count each kind's wins, so they give away the kind of a term's eighth winner.
+
 ## Proved
 
 The proofs cover the game's rules, and not the page that uses them. So for every rule below, it's only
