@@ -1,6 +1,6 @@
 import json
 import test_tabs { BrowserTab, css, open_tab, wait }
-import ./playing { erase_in, findings, open_at_tea, open_on, open_report }
+import ./playing { erase_in, findings, open_at_tea, open_on_text, open_report }
 import ./samples { learner }
 
 with test_tabs
@@ -74,7 +74,7 @@ test "a result looks the same when it's looked back at as when it ended" {
 fn report_on_one(winner: Str, waited: Int, best: Int) -> BrowserTab {
   entry =
     json.fill(`{"followed":"fewest_heads","winner":?,"waited":?,"best":?}`, winner, waited, best)
-  tab = open_on(`{"seed":1,"entries":[` + entry + "]}")
+  tab = open_on_text(`{"seed":1,"entries":[` + entry + "]}")
   tab.click("Report")
   tab
 }

@@ -1,19 +1,9 @@
 // Start over and its question, under a finger or a mouse.
-import json
-import test_tabs { BrowserTab, css, open_blank_tab, wait }
-import ./diary { Diary, Entry }
-import ./playing { saved_diary }
+import test_tabs { BrowserTab, css, wait }
+import ./playing { open_game, open_report, saved_diary }
 import ./samples { learner, term_of }
 
 with test_tabs
-
-fn open_device(entries: List<Entry>, is_touch: Bool) -> BrowserTab {
-  tab = open_blank_tab()
-  if is_touch { tab.add_touch_screen() }
-  tab.store(:local, "diary", json.encode(Diary { seed: 1, entries }))
-  tab.visit("/")
-  tab
-}
 
 // Presses whatever is at this point of the window. A dialog's backdrop counts as the dialog.
 fn press_at(tab: BrowserTab, x: F64, y: F64, is_touch: Bool) {
@@ -33,7 +23,7 @@ test "a second press on Start over erases nothing, and a press on Erase does" {
   set_time_limit(120s)
   (width, height, is_touch) = each((1180, 750, true), (1366, 657, false))
   entries = learner(afternoons: 8)
-  tab = open_device(entries, is_touch)
+  tab = open_game(entries: entries, is_touch: is_touch)
   tab.resize(width, height)
   tab.click("Report")
   button = tab.bounding_box("Start over")
@@ -65,7 +55,7 @@ const finger_reach = 20.0
 test "Erase is well to one side of Start over, in any window and with any report" {
   set_time_limit(120s)
   (afternoons, is_touch) = (each(0, 8, 200), each(false, true))
-  tab = open_device(term_of([0]).repeat(afternoons), is_touch)
+  tab = open_game(entries: term_of([0]).repeat(afternoons), is_touch: is_touch)
 
   // During a diary's first race, the report has Start over but no list of terms.
   tab.click("Start watching")
@@ -86,8 +76,7 @@ test "Erase is well to one side of Start over, in any window and with any report
 
 test "Enter on Start over, however often, erases nothing, but the keyboard can reach Erase" {
   entries = learner(afternoons: 8)
-  tab = open_device(entries, false)
-  tab.click("Report")
+  tab = open_report(entries)
   tab.focus("Start over")
   for _ in 0..5 {
     tab.press("enter")

@@ -2,8 +2,7 @@ import json
 import random
 import test_tabs { BrowserTab, css, open_tab, wait }
 import ./dealer
-import ./diary { Entry }
-import ./playing { erase_in, open_at_tea, open_game, open_on, saved_diary }
+import ./playing { erase_in, open_at_tea, open_game, open_on_text, saved_diary }
 import ./samples { entry_json, term_of }
 
 with test_tabs
@@ -47,9 +46,7 @@ test "the game goes on when nothing can be saved" {
 }
 
 test "a diary that can't be read gives way to a new one" {
-  tab = open_tab("/")
-  tab.store(:local, "diary", `{"seed":1,"entries":[{"followed":"luck"}]}`)
-  tab.reload()
+  tab = open_on_text(`{"seed":1,"entries":[{"followed":"luck"}]}`)
   expect tab.is_visible("Osric") and tab.is_visible("Start watching")
 }
 
@@ -58,7 +55,7 @@ const torn_diary = `{"seed":1,"entries":[{"followed"`
 
 test "a lost diary is announced until watching starts, and its text is kept" {
   old_text = each(torn_diary, "", "null", `{"seed":-1}`)
-  tab = open_on(old_text)
+  tab = open_on_text(old_text)
   expect tab.is_visible("Afternoon 1 of 8") and tab.is_visible(loss_notice)
   wait(1m)
   tab.click("Report")
@@ -83,7 +80,7 @@ test "a first visit and a readable diary announce no loss" {
 }
 
 test "a loss isn't announced again when the new diary can't be saved" {
-  tab = open_on(torn_diary)
+  tab = open_on_text(torn_diary)
   tab.set_storage_full(true)
   tab.click("Start watching")
   wait(16s)
@@ -96,7 +93,7 @@ test "a loss isn't announced again when the new diary can't be saved" {
 }
 
 test "a loss is no longer announced once another tab has begun the new diary" {
-  (first, second) = (open_on(torn_diary), open_tab("/"))
+  (first, second) = (open_on_text(torn_diary), open_tab("/"))
   second.click("Start watching")
   wait(16s)
   expect first.is_visible(loss_notice)
@@ -106,10 +103,7 @@ test "a loss is no longer announced once another tab has begun the new diary" {
 }
 
 test "a diary with a right pick that lost time is set aside, and isn't reported" {
-  tab = open_tab("/")
-  sound = `{"seed":1,"entries":[` + entry_json(:moved_last, :moved_last, 30) + "]}"
-  tab.store(:local, "diary", sound)
-  tab.reload()
+  tab = open_on_text(`{"seed":1,"entries":[` + entry_json(:moved_last, :moved_last, 30) + "]}")
   tab.click("Report")
   expect tab.texts(css(".stats dd")) == ["1 of 1", "0 min"]
 

@@ -6,21 +6,20 @@
 //   Tancred  1         2       1 1 2 5     5 6 6 6               4×1 + 23×2 = 50        fewest heads
 //   Ysolde   2         2       2 3 2 2     4 5 1 5 3 2 4         7×2 + 24×2 = 62        moved last
 import json
-import test_tabs { BrowserTab, css, open_blank_tab, open_tab, wait }
+import test_tabs { BrowserTab, css, open_blank_tab, wait }
 import ./diary { Diary, Entry }
 
-pub fn open_game(entries: List<Entry> = [], seed: u32 = 1) -> BrowserTab {
-  tab = open_tab("/")
-  tab.store(:local, "diary", json.encode(Diary { seed, entries }))
-  tab.reload()
+// Opens a tab with this text as its saved diary, which needn't be readable.
+pub fn open_on_text(saved: Str, is_touch: Bool = false) -> BrowserTab {
+  tab = open_blank_tab()
+  if is_touch { tab.add_touch_screen() }
+  tab.store(:local, "diary", saved)
+  tab.visit("/")
   tab
 }
 
-pub fn open_on(text: Str) -> BrowserTab {
-  tab = open_blank_tab()
-  tab.store(:local, "diary", text)
-  tab.visit("/")
-  tab
+pub fn open_game(entries: List<Entry> = [], seed: u32 = 1, is_touch: Bool = false) -> BrowserTab {
+  open_on_text(json.encode(Diary { seed, entries }), is_touch: is_touch)
 }
 
 pub fn open_at_tea(entries: List<Entry> = []) -> BrowserTab {

@@ -1,6 +1,4 @@
-import json
-import test_tabs { BoundingBox, BrowserTab, css, open_blank_tab, wait }
-import ./diary { Diary, Entry }
+import test_tabs { BoundingBox, BrowserTab, css, wait }
 import ./playing { findings, join_fewest_heads, open_at_tea, open_game, open_report }
 import ./samples { learner, term_of }
 
@@ -212,19 +210,11 @@ fn double_click_foot(tab: BrowserTab, target: Str, next: BoundingBox) -> Bool {
   next.overlaps(BoundingBox { x: box.x + x, y: box.y + y, width: 1.0, height: 1.0 })
 }
 
-fn open_on_touch_screen(entries: List<Entry>) -> BrowserTab {
-  tab = open_blank_tab()
-  tab.add_touch_screen()
-  tab.store(:local, "diary", json.encode(Diary { seed: 1, entries }))
-  tab.visit("/")
-  tab
-}
-
 test "a double click on Back to the hall doesn't pick the line that appears under it" {
   set_time_limit(120s)
 
   // A touch screen's taller button reaches down to the first lane.
-  tab = open_on_touch_screen(term_of([0]))
+  tab = open_game(entries: term_of([0]), is_touch: true)
   tab.resize(390, 664)
   tab.click("Start watching")
   wait(16s)
@@ -242,7 +232,7 @@ fn expect_title_and_way_back_in_view(tab: BrowserTab, width: Int, height: Int) {
 
 test "Read your report opens on the title and Back to the hall, even by a double click" {
   set_time_limit(120s)
-  tab = open_on_touch_screen(learner(afternoons: 7))
+  tab = open_game(entries: learner(afternoons: 7), is_touch: true)
   tab.click("Start watching")
   wait(16s)
   join_fewest_heads(tab)
@@ -274,7 +264,7 @@ test "the title and Back to the hall are in view with no afternoons, a warning o
   )
   longest = tied.repeat(166) + term_of([0, 0, 1, 1, 2, 2, 3, 3]).repeat(2)
   entries = [learner(afternoons: 0), learner(afternoons: 6), longest][each(0..3)]
-  tab = open_on_touch_screen(entries)
+  tab = open_game(entries: entries, is_touch: true)
   for (width, height) in [(390, 664), (1280, 800)] {
     tab.resize(width, height)
     tab.click("Report")
@@ -298,8 +288,6 @@ fn expect_nothing_sideways(tab: BrowserTab, width: Int) {
 
 test "the report needs no sideways scrolling on a phone, even with long numbers and titles" {
   set_time_limit(120s)
-  tab = open_blank_tab()
-  if each(false, true) { tab.add_touch_screen() }
 
   // The last term names two habits, and only its last afternoon can be looked back at.
   tied = [Lure.moved_last, :dark_horse].flat_map(
@@ -309,8 +297,7 @@ test "the report needs no sideways scrolling on a phone, even with long numbers 
   entries = term_of(List.filled(8, 1)).repeat(499)
     + tied
     + [samples.saved_entry(:fewest_heads, :fewest_heads), last]
-  tab.store(:local, "diary", json.encode(Diary { seed: 1, entries }))
-  tab.visit("/")
+  tab = open_game(entries: entries, is_touch: each(false, true))
   tab.click("Report")
   expect findings(tab)[1] == "Chaser of Motion and Backer of Dark Horses"
   for scope in ["Term 500", "All afternoons"] {

@@ -1,19 +1,9 @@
 // Coming back to the hall from a report that's been scrolled.
-import json
-import test_tabs { BrowserTab, css, open_blank_tab, wait }
-import ./diary { Diary }
+import test_tabs { BrowserTab, css, wait }
+import ./playing { open_game }
 import ./samples { learner }
 
 with test_tabs
-
-fn open_phone(width: Int, height: Int) -> BrowserTab {
-  tab = open_blank_tab()
-  tab.add_touch_screen()
-  tab.resize(width, height)
-  tab.store(:local, "diary", json.encode(Diary { seed: 1, entries: learner(afternoons: 8) }))
-  tab.visit("/")
-  tab
-}
 
 fn scroll_down(tab: BrowserTab, pixels: F64) {
   tab.scroll_by(css(".masthead"), 0.0, pixels)
@@ -32,7 +22,8 @@ test "the hall shows from its top after the Hall tab, a reload or Erase" {
   set_time_limit(120s)
   (width, height) = each((390, 664), (375, 553))
   way = each(Way.hall_tab, :reload, :erase)
-  tab = open_phone(width, height)
+  tab = open_game(entries: learner(afternoons: 8), is_touch: true)
+  tab.resize(width, height)
   tab.click("Report")
   scroll_down(tab, if way == :hall_tab { 35.0 } else { 5000.0 })
   match way {
@@ -60,7 +51,8 @@ test "the hall shows from its top after the Hall tab, a reload or Erase" {
 // The keyboard finds every control, even one that's added later, and presses it without scrolling.
 test "whichever of the report's controls leads to the hall, it shows from its top" {
   set_time_limit(120s)
-  tab = open_phone(375, 553)
+  tab = open_game(entries: learner(afternoons: 8), is_touch: true)
+  tab.resize(375, 553)
   var ways = 0
   for stop in 0..40 {
     tab.click("Hall")

@@ -1,7 +1,5 @@
-import json
-import test_tabs { BoundingBox, BrowserTab, css, open_blank_tab, wait }
+import test_tabs { BoundingBox, BrowserTab, css, wait }
 import ./dealer { deal, longest_queue }
-import ./diary { Diary }
 import ./playing { open_at_tea, open_game, open_report }
 import ./samples { learner, term_of }
 
@@ -149,12 +147,9 @@ pub fn expect_any_roomy_window_fits(tab: BrowserTab, controls: List<Text>, ends:
 
 test "all four clerks fit any window from 390 by 664, with a mouse or a touch screen" {
   set_time_limit(120s)
-  tab = open_blank_tab()
-  if each(false, true) { tab.add_touch_screen() }
 
   // The eighth afternoon has the longest name and the longest button.
-  tab.store(:local, "diary", json.encode(Diary { seed: 1, entries: term_of(List.filled(7, 0)) }))
-  tab.visit("/")
+  tab = open_game(entries: term_of(List.filled(7, 0)), is_touch: each(false, true))
   tab.click("Start watching")
   wait(16s)
   expect_any_roomy_window_fits(tab, ["Watch again"], ".join")
@@ -239,10 +234,7 @@ test "each practice hall begins in view, however far the report or the result wa
 
 test "a practice's longer masthead leaves room for all four clerks, on a touch screen too" {
   set_time_limit(120s)
-  tab = open_blank_tab()
-  tab.add_touch_screen()
-  tab.store(:local, "diary", json.encode(Diary { seed: 1, entries: term_of([0]) }))
-  tab.visit("/")
+  tab = open_game(entries: term_of([0]), is_touch: true)
   tab.click("Report")
   tab.click("Practice Scroll count")
   wait(16s)
