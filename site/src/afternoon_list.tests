@@ -1,6 +1,9 @@
 import json
-import test_tabs { BrowserTab, css, open_tab, wait }
-import ./playing { erase_in, findings, open_at_tea, open_on_text, open_report }
+import test_tabs { BrowserTab, css }
+import ./playing {
+  erase_in_new_tab, findings, join_in_new_tab, join_line, open_at_tea, open_on_text, open_report,
+  wait_for_result,
+}
 import ./samples { learner }
 
 with test_tabs
@@ -62,8 +65,8 @@ fn result_shown(tab: BrowserTab) -> List<Text> {
 
 test "a result looks the same when it's looked back at as when it ended" {
   tab = open_at_tea(entries: learner(afternoons: 2))
-  tab.click(css(".desk-{each(0..4)} .join"))
-  wait(8s)
+  join_line(tab, each(0..4))
+  wait_for_result()
   ended = result_shown(tab)
   tab.click("Next afternoon")
   tab.click("Report")
@@ -94,20 +97,14 @@ test "an afternoon that disagrees with its hall counts, but has no Look back" {
 
 test "starting over in another tab ends a look back, and shows the hall" {
   first = look_back_at_third()
-  second = open_tab("/")
-  erase_in(second)
-  wait(100ms)
+  second = erase_in_new_tab()
   expect first.is_visible("Afternoon 1 of 8") and first.is_visible("Start watching")
   expect first.texts(css(".lane")) == second.texts(css(".lane"))
 }
 
 test "a look back stays while another tab plays on, and the real afternoon moves on" {
   first = look_back_at_third()
-  second = open_tab("/")
-  second.click("Start watching")
-  wait(16s)
-  second.click(css(".desk-0 .join"))
-  wait(100ms)
+  _ = join_in_new_tab(0)
   expect first.is_visible("A ghost beat you by 12 minutes")
   first.click("Back to the report")
   expect findings(first)[0] == "Term 1"

@@ -1,5 +1,5 @@
 import test_tabs { BrowserTab, becomes_true, css }
-import ./playing { open_at_tea, open_game, open_report, warnings }
+import ./playing { open_at_tea, open_game, open_report, warnings, whole_preview }
 import ./samples { learner }
 
 test "a phone gives each line its whole width" with test_tabs {
@@ -34,9 +34,9 @@ fn read_line(tab: BrowserTab, desk: Int) -> SeenLine {
 
 // Watches to the bell, and returns the desk that was still working when the others had stopped.
 fn watch_for_last_mover(tab: BrowserTab) -> Int {
-  expect becomes_true(16s, () => tab.count(css(".teacup")) == 3)
+  expect becomes_true(whole_preview, () => tab.count(css(".teacup")) == 3)
   desk = [0, 1, 2, 3].find_where(desk => tab.count(css(".desk-{desk} .teacup")) == 0) else never
-  expect becomes_true(16s, () => tab.is_visible("Tea break. Pick your line!"))
+  expect becomes_true(whole_preview, () => tab.is_visible("Tea break. Pick your line!"))
   desk
 }
 

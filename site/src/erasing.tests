@@ -1,6 +1,6 @@
 // Start over and its question, under a finger or a mouse.
 import test_tabs { BrowserTab, css, wait }
-import ./playing { open_game, open_report, saved_diary }
+import ./playing { join_line, open_game, open_report, saved_diary, watch_until_tea }
 import ./samples { learner, term_of }
 
 with test_tabs
@@ -58,9 +58,8 @@ test "Erase is well to one side of Start over, in any window and with any report
   tab = open_game(entries: term_of([0]).repeat(afternoons), is_touch: is_touch)
 
   // During a diary's first race, the report has Start over but no list of terms.
-  tab.click("Start watching")
-  wait(16s)
-  tab.click(css(".desk-0 .join"))
+  watch_until_tea(tab)
+  join_line(tab, 0)
   tab.click("Report")
   tab.click("Start over")
   for width in [240, 320, 390, 480, 640, 768, 991, 992, 1024, 1180, 1280, 1366, 1920, 3840] {

@@ -2,7 +2,10 @@ import json
 import random
 import test_tabs { BrowserTab, css, open_tab, wait }
 import ./dealer
-import ./playing { erase_in, open_at_tea, open_game, open_on_text, saved_diary }
+import ./playing {
+  erase_in, erase_in_new_tab, join_in_new_tab, join_line, open_at_tea, open_game, open_on_text,
+  saved_diary, wait_for_other_tabs, wait_for_result, wait_for_tea, watch_until_tea,
+}
 import ./samples { entry_json, term_of }
 
 with test_tabs
@@ -27,11 +30,7 @@ test "the clerks wait while the tab is hidden" {
 
 test "an afternoon that's played in one tab is gone from the other" {
   first = open_at_tea()
-  second = open_tab("/")
-  second.click("Start watching")
-  wait(16s)
-  second.click("Join Maud’s line")
-  wait(1s)
+  second = join_in_new_tab(1)
   expect first.is_visible("Bertram") and first.is_visible("Start watching")
   expect second.is_visible("You join Maud’s line")
 }
@@ -64,7 +63,7 @@ test "a lost diary is announced until watching starts, and its text is kept" {
 
   tab.click("Start watching")
   expect not tab.is_visible(loss_notice)
-  wait(16s)
+  wait_for_tea()
   tab.click("Join Maud’s line")
   tab.reload()
   expect tab.is_visible("Afternoon 2 of 8") and not tab.is_visible(loss_notice)
@@ -82,8 +81,7 @@ test "a first visit and a readable diary announce no loss" {
 test "a loss isn't announced again when the new diary can't be saved" {
   tab = open_on_text(torn_diary)
   tab.set_storage_full(true)
-  tab.click("Start watching")
-  wait(16s)
+  watch_until_tea(tab)
   tab.click("Join Maud’s line")
   tab.click("Skip")
   tab.click("Report")
@@ -94,11 +92,10 @@ test "a loss isn't announced again when the new diary can't be saved" {
 
 test "a loss is no longer announced once another tab has begun the new diary" {
   (first, second) = (open_on_text(torn_diary), open_tab("/"))
-  second.click("Start watching")
-  wait(16s)
+  watch_until_tea(second)
   expect first.is_visible(loss_notice)
   second.click("Join Maud’s line")
-  wait(100ms)
+  wait_for_other_tabs()
   expect first.is_visible("Afternoon 2 of 8") and not first.is_visible(loss_notice)
 }
 
@@ -116,8 +113,7 @@ test "a diary with a right pick that lost time is set aside, and isn't reported"
   expect tab.is_visible("Play 8 more afternoons to earn your title.")
 
   tab.click("Back to the hall")
-  tab.click("Start watching")
-  wait(16s)
+  watch_until_tea(tab)
   tab.click("Join Maud’s line")
   expect tab.stored(:local, "diary.unread") == damaged
 }
@@ -131,16 +127,13 @@ test "starting over in one tab ends the other's afternoon, however far it has go
   expect first.count(css(".stopwatch")) == [0, 4, 4][presses]
   expect first.count(css(".sum")) == [0, 0, 4][presses]
 
-  second = open_tab("/")
-  erase_in(second)
-  wait(100ms)
+  second = erase_in_new_tab()
   expect first.is_visible("Afternoon 1 of 8") and first.is_visible("Start watching")
   expect queues(first) == queues(second)
 
   // The erased afternoon's clock has stopped, and the next pick goes in the new diary.
   wait(1m)
-  first.click("Start watching")
-  wait(16s)
+  watch_until_tea(first)
   first.click("Join Osric’s line")
   expect saved_diary(second).seed != 1 and saved_diary(second).entries.size == 1
 }
@@ -149,11 +142,7 @@ test "a result stays on show while another tab plays on" {
   first = open_at_tea()
   first.click("Join Maud’s line")
   first.click("Skip")
-  second = open_tab("/")
-  second.click("Start watching")
-  wait(16s)
-  second.click("Join Bertram’s line")
-  wait(100ms)
+  expect join_in_new_tab(0).is_visible("You join Bertram’s line")
   expect first.is_visible("You picked the quickest line!") and first.is_visible("Afternoon 1 of 8")
   first.click("Next afternoon")
   expect first.is_visible("Afternoon 3 of 8")
@@ -165,7 +154,7 @@ test "a tab that missed another's save can't change it" {
   tab = open_at_tea()
   tab.store(:local, "diary", json.encode(newer), is_heard: false)
   tab.click("Join Maud’s line")
-  wait(100ms)
+  wait_for_other_tabs()
   expect saved_diary(tab) == newer
 }
 
@@ -173,7 +162,7 @@ test "a tab that missed another's pick doesn't announce a win that isn't counted
   tab = open_at_tea()
   tab.store(:local, "diary", json.encode(Diary { seed: 1, entries: term_of([3]) }), is_heard: false)
   tab.click("Join Maud’s line")
-  wait(8s)
+  wait_for_result()
   expect tab.texts(css(".announcement h2")) == ["Always in the wrong line?"]
   expect tab.is_visible("Afternoon 2 of 8")
 }
@@ -185,7 +174,7 @@ test "a race is run exactly when its pick is saved, whatever the tab has missed"
   tab = open_at_tea(entries: term_of([0]))
   tab.store(:local, "diary", json.encode(missed), is_heard: false)
   tab.click("Join Bertram’s line")
-  wait(100ms)
+  wait_for_other_tabs()
 
   is_saved = saved_diary(tab) != missed
   expect is_saved == (seed == 1 and played == 1)
@@ -196,10 +185,9 @@ test "a race is run exactly when its pick is saved, whatever the tab has missed"
 test "two tabs that open before anything is saved end up with one diary" {
   (first, second) = (open_tab("/"), open_tab("/"))
   first.click("Start watching")
-  second.click("Start watching")
-  wait(16s)
+  watch_until_tea(second)
   first.click("Join Osric’s line")
-  wait(100ms)
+  wait_for_other_tabs()
   expect second.is_visible("Afternoon 2 of 8")
   first.reload()
   expect queues(first) == queues(second)
@@ -226,10 +214,10 @@ test "two tabs keep one diary, whatever is done in each" {
     match moves[rng.below(moves.size)] {
       :pick => {
         desk = Desk(rng.below(4))
-        wait(8s)
+        wait_for_result()
         tab.click(if played[seat] is none { "Start watching" } else { "Next afternoon" })
-        wait(16s)
-        tab.click(css(".desk-{desk} .join"))
+        wait_for_tea()
+        join_line(tab, desk)
         played[seat] = expected.entries.size
         expected.entries.push(Entry(dealer.deal(expected.seed, expected.entries.size), desk))
       }
@@ -246,7 +234,7 @@ test "two tabs keep one diary, whatever is done in each" {
       }
     }
 
-    wait(100ms)
+    wait_for_other_tabs()
     expect saved_diary(tab) == expected
     for at, each_tab in tabs {
       expect each_tab.is_visible("Afternoon {1 + (played[at] else expected.entries.size)} of 8")

@@ -1,6 +1,9 @@
 // A practice as it's played on the page.
-import test_tabs { BrowserTab, css, open_tab, wait }
-import ./playing { erase_in, findings, join_fewest_heads, open_at_tea, open_report, saved_diary }
+import test_tabs { BrowserTab, css, wait }
+import ./playing {
+  erase_in_new_tab, findings, join_fewest_heads, join_in_new_tab, join_line, open_at_tea,
+  open_report, saved_diary, wait_for_result, wait_for_tea,
+}
 import ./samples { learner }
 
 with test_tabs
@@ -16,7 +19,7 @@ fn count_heads_in_practice(tab: BrowserTab) -> List<Played> {
   var outcomes = List<Played>()
   for round in 1..=4 {
     expect tab.is_visible("Practice {round} of 4") and tab.is_visible("Watch the clerks")
-    wait(16s)
+    wait_for_tea()
     join_fewest_heads(tab)
     expect not tab.is_visible(css(".tally"))
     tab.click("Skip")
@@ -75,8 +78,8 @@ fn race_in_practice() -> BrowserTab {
     tab.click(button)
   }
 
-  wait(16s)
-  tab.click(css(".desk-0 .join"))
+  wait_for_tea()
+  join_line(tab, 0)
   wait(1s)
   expect tab.is_visible("Practice 1 of 4") and tab.is_disabled("Next hall")
   tab
@@ -88,8 +91,8 @@ test "the real afternoon is still at tea after a look back and a practice" {
   expect findings(tab) == ["Term 2", "Reader of Clerks", "8 of 8", "0 min"]
   tab.click("Back to the hall")
   expect tab.is_visible("Afternoon 17 of 24") and tab.is_visible("Tea break. Pick your line!")
-  tab.click(css(".desk-3 .join"))
-  wait(8s)
+  join_line(tab, 3)
+  wait_for_result()
   expect tab.is_visible("You picked the quickest line!") and waits(tab) == [52, 53, 67, 34]
   expect saved_diary(tab).entries.size == 17
 }
@@ -113,10 +116,10 @@ test "a real preview, race or result is just as it was left, however long the pr
   report = tab.screen()
 
   tab.click("Practice Latest movement")
-  wait(16s)
+  wait_for_tea()
   tab.click("Watch again")
   tab.click("Skip")
-  tab.click(css(".desk-1 .join"))
+  join_line(tab, 1)
   wait(1m)
   tab.click("Next hall")
   tab.click("Report")
@@ -127,25 +130,16 @@ test "a real preview, race or result is just as it was left, however long the pr
 
 test "a practice goes on whatever another tab does, and the real afternoon moves on" {
   first = race_in_practice()
-  wait(8s)
+  wait_for_result()
   result = first.screen()
-  second = open_tab("/")
   is_erased = each(false, true)
-  if is_erased {
-    erase_in(second)
-  } else {
-    second.click("Start watching")
-    wait(16s)
-    second.click(css(".desk-0 .join"))
-  }
-
-  wait(100ms)
+  second = if is_erased { erase_in_new_tab() } else { join_in_new_tab(0) }
   expect first.screen() == result
   saved = saved_diary(second)
   for _ in 0..3 {
     first.click("Next hall")
-    wait(16s)
-    first.click(css(".desk-0 .join"))
+    wait_for_tea()
+    join_line(first, 0)
     first.click("Skip")
   }
 

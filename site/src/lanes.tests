@@ -1,6 +1,6 @@
 import random
 import test_tabs { becomes_true, css, wait }
-import ./playing { open_at_tea, open_game }
+import ./playing { open_at_tea, open_game, wait_for_result, watch_until_tea, whole_race }
 
 with test_tabs
 
@@ -34,7 +34,7 @@ test "ghosts join the other lines, and each arrives when its sum says" {
   tab.click("Join Tancred’s line")
   expect tab.is_visible("You join Tancred’s line")
   expect tab.count(css(".desk-2 .player")) == 1 and tab.count(css(".ghost-copy")) == 3
-  expect becomes_true(8s, () => tab.is_visible("Ghost · 1st"))
+  expect becomes_true(whole_race, () => tab.is_visible("Ghost · 1st"))
   expect tab.texts(css(".stopwatch strong")) == ["37 min", "37 min", "37 min", "37 min"]
   expect tab.count(css(".desk-1 .petitioner .walker:not(.gone)")) == 0
 
@@ -53,7 +53,7 @@ test "the preview can be watched again, and left early by Skip" {
   tab.click("Skip")
   expect tab.count(css(".teacup")) == 4
   tab.click("Join Maud’s line")
-  wait(8s)
+  wait_for_result()
   expect tab.is_visible("You picked the quickest line!")
 }
 
@@ -99,8 +99,7 @@ test "a press anywhere on a lane joins that line, with a mouse or a finger" {
   tab = open_game()
   tab.resize(width, 1000)
   for desk in 0..4 {
-    tab.click("Start watching")
-    wait(16s)
+    watch_until_tea(tab)
     lane = css(".desk-{desk}")
     box = tab.bounding_box(lane)
 
@@ -125,9 +124,7 @@ test "a press anywhere on a lane joins that line, with a mouse or a finger" {
 }
 
 test "a line that only looks quickest in a replay can't be joined there" {
-  tab = open_game(seed: 13)
-  tab.click("Start watching")
-  wait(16s)
+  tab = open_at_tea(seed: 13)
   expect tab.is_enabled("Join Osric’s line")
 
   // Osric's line, as it's now drawn, takes 55 minutes and Maud's 56. But from tea, Maud's wins.

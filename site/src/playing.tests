@@ -6,8 +6,19 @@
 //   Tancred  1         2       1 1 2 5     5 6 6 6               4×1 + 23×2 = 50        fewest heads
 //   Ysolde   2         2       2 3 2 2     4 5 1 5 3 2 4         7×2 + 24×2 = 62        moved last
 import json
-import test_tabs { BrowserTab, css, open_blank_tab, wait }
+import test_tabs { BrowserTab, css, open_blank_tab, open_tab, wait }
 import ./diary { Diary, Entry }
+
+// These are a little longer than any preview and any race take on the screen.
+pub const whole_preview = 16s
+pub const whole_race = 8s
+
+pub fn wait_for_tea() { wait(whole_preview) }
+
+pub fn wait_for_result() { wait(whole_race) }
+
+// Lets the other tabs hear of a save.
+pub fn wait_for_other_tabs() { wait(100ms) }
 
 // Opens a tab with this text as its saved diary, which needn't be readable.
 pub fn open_on_text(saved: Str, is_touch: Bool = false) -> BrowserTab {
@@ -22,10 +33,9 @@ pub fn open_game(entries: List<Entry> = [], seed: u32 = 1, is_touch: Bool = fals
   open_on_text(json.encode(Diary { seed, entries }), is_touch: is_touch)
 }
 
-pub fn open_at_tea(entries: List<Entry> = []) -> BrowserTab {
-  tab = open_game(entries: entries)
-  tab.click("Start watching")
-  wait(16s)
+pub fn open_at_tea(entries: List<Entry> = [], seed: u32 = 1, is_touch: Bool = false) -> BrowserTab {
+  tab = open_game(entries: entries, seed: seed, is_touch: is_touch)
+  watch_until_tea(tab)
   tab
 }
 
@@ -35,16 +45,32 @@ pub fn open_report(entries: List<Entry>) -> BrowserTab {
   tab
 }
 
-// What the report is on, its title, its two figures and its red gauges.
-pub fn findings(tab: BrowserTab) -> List<Text> {
-  tab.texts(css(".scope, .report h2, .stats dd, .over h3"))
+pub fn watch_until_tea(tab: BrowserTab) {
+  tab.click("Start watching")
+  wait_for_tea()
 }
 
-pub fn warnings(tab: BrowserTab) -> List<Text> { tab.texts(css(".forming p")) }
+pub fn join_line(tab: BrowserTab, desk: Int) { tab.click(css(".desk-{desk} .join")) }
 
 pub fn join_fewest_heads(tab: BrowserTab) {
   heads = List.filled_by(4, desk => tab.count(css(".desk-{desk} .petitioner .walker:not(.gone)")))
-  tab.click(css(".desk-{heads.find_min_by(count => count) else never} .join"))
+  join_line(tab, heads.find_min_by(count => count) else never)
+}
+
+// Plays from a hall that's closed or a result, as far as the next race.
+pub fn join_next(tab: BrowserTab, desk: Int) {
+  tab.click(css(".actions .primary"))
+  wait_for_tea()
+  join_line(tab, desk)
+}
+
+// Plays the saved diary's next afternoon in another tab, which is left in its race.
+pub fn join_in_new_tab(desk: Int) -> BrowserTab {
+  tab = open_tab("/")
+  watch_until_tea(tab)
+  join_line(tab, desk)
+  wait_for_other_tabs()
+  tab
 }
 
 pub fn erase_in(tab: BrowserTab) {
@@ -52,6 +78,20 @@ pub fn erase_in(tab: BrowserTab) {
   tab.click("Start over")
   tab.click("Erase")
 }
+
+pub fn erase_in_new_tab() -> BrowserTab {
+  tab = open_tab("/")
+  erase_in(tab)
+  wait_for_other_tabs()
+  tab
+}
+
+// What the report is on, its title, its two figures and its red gauges.
+pub fn findings(tab: BrowserTab) -> List<Text> {
+  tab.texts(css(".scope, .report h2, .stats dd, .over h3"))
+}
+
+pub fn warnings(tab: BrowserTab) -> List<Text> { tab.texts(css(".forming p")) }
 
 pub fn saved_diary(tab: BrowserTab) -> Diary {
   json.try_decode<Diary>(tab.stored(:local, "diary") else "") else panic("a diary is saved")

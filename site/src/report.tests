@@ -1,5 +1,8 @@
 import test_tabs { BoundingBox, BrowserTab, css, wait }
-import ./playing { findings, join_fewest_heads, open_at_tea, open_game, open_report }
+import ./playing {
+  findings, join_fewest_heads, join_line, open_at_tea, open_game, open_report, wait_for_result,
+  wait_for_tea, watch_until_tea,
+}
 import ./samples { learner, term_of }
 
 with test_tabs
@@ -35,7 +38,7 @@ test "the eighth afternoon leads to a report of all eight" {
 test "the second term ends with a report too" {
   tab = open_at_tea(entries: term_of(List.filled(8, 0)) + term_of(List.filled(7, 0)))
   expect tab.is_visible("Afternoon 16 of 16")
-  tab.click(css(".desk-0 .join"))
+  join_line(tab, 0)
   tab.click("Skip")
   tab.click("Read your report")
   expect tab.is_visible("Counter of Heads")
@@ -216,8 +219,7 @@ test "a double click on Back to the hall doesn't pick the line that appears unde
   // A touch screen's taller button reaches down to the first lane.
   tab = open_game(entries: term_of([0]), is_touch: true)
   tab.resize(390, 664)
-  tab.click("Start watching")
-  wait(16s)
+  watch_until_tea(tab)
   lane = tab.bounding_box(css(".desk-0"))
   tab.click("Report")
   expect double_click_foot(tab, "Back to the hall", lane)
@@ -232,9 +234,7 @@ fn expect_title_and_way_back_in_view(tab: BrowserTab, width: Int, height: Int) {
 
 test "Read your report opens on the title and Back to the hall, even by a double click" {
   set_time_limit(120s)
-  tab = open_game(entries: learner(afternoons: 7), is_touch: true)
-  tab.click("Start watching")
-  wait(16s)
+  tab = open_at_tea(entries: learner(afternoons: 7), is_touch: true)
   join_fewest_heads(tab)
   tab.click("Skip")
   tab.click("Report")
@@ -343,9 +343,9 @@ test "terms, looking back and practice work from the keyboard" {
   press_by_keys(tab, "Practice Head count")
   for round in 1..=4 {
     expect tab.is_visible("Practice {round} of 4")
-    wait(16s)
+    wait_for_tea()
     press_by_keys(tab, css(".desk-2 .join"))
-    wait(8s)
+    wait_for_result()
     if round < 4 { tab.press("enter") }
   }
 

@@ -1,11 +1,14 @@
 // Play while the browser's storage is full, and after there's room again.
 import json
 import random
-import test_tabs { BrowserTab, css, open_tab, wait }
+import test_tabs { BrowserTab, css, open_tab }
 import ./dealer { deal }
 import ./diary { Diary, Entry }
 import ./hall { Desk }
-import ./playing { erase_in, findings, open_at_tea, open_game, saved_diary, warnings }
+import ./playing {
+  erase_in, findings, join_in_new_tab, join_line, join_next, open_at_tea, open_game, saved_diary,
+  wait_for_other_tabs, wait_for_tea, warnings,
+}
 import ./samples { desk_of, learner }
 import ./scene { expect_all_four_in_view, expect_any_roomy_window_fits }
 
@@ -20,20 +23,6 @@ fn join_tancred_unsaved() -> BrowserTab {
   tab
 }
 
-// Plays from a hall that's closed or a result, as far as the next race.
-fn join_next(tab: BrowserTab, desk: Int) {
-  tab.click(css(".actions .primary"))
-  wait(16s)
-  tab.click(css(".desk-{desk} .join"))
-}
-
-fn join_maud_in_new_tab() -> BrowserTab {
-  tab = open_tab("/")
-  join_next(tab, 1)
-  wait(100ms)
-  tab
-}
-
 const pick_notice = "This pick couldn’t be saved on this device."
 const erase_notice = "Start over couldn’t be saved on this device, so a reload may undo it."
 
@@ -44,7 +33,7 @@ test "a term is saved once there's room, whether or not another tab has saved me
   (has_other_tab, right, lost) = each((true, "3 of 8", "100 min"), (false, "2 of 8", "113 min"))
   tab = join_tancred_unsaved()
   tab.set_storage_full(false)
-  if has_other_tab { join_maud_in_new_tab().close() }
+  if has_other_tab { join_in_new_tab(1).close() }
   for _ in 2..=8 {
     join_next(tab, 0)
     tab.click("Skip")
@@ -67,7 +56,7 @@ test "unsaved picks go when another tab saves, even one whose race is still runn
   if each(true, false) { tab.click("Skip") }
   tab.click("Report")
   tab.set_storage_full(false)
-  _ = join_maud_in_new_tab()
+  _ = join_in_new_tab(1)
   expect findings(tab)[2..] == ["1 of 1", "0 min"]
   tab.click("Back to the hall")
   expect tab.is_visible("Afternoon 2 of 8") and tab.is_visible("Start watching")
@@ -76,9 +65,9 @@ test "unsaved picks go when another tab saves, even one whose race is still runn
 test "a tab with an unsaved pick follows another tab's Start over, and saves in the new diary" {
   tab = join_tancred_unsaved()
   tab.set_storage_full(false)
-  other = join_maud_in_new_tab()
+  other = join_in_new_tab(1)
   erase_in(other)
-  wait(100ms)
+  wait_for_other_tabs()
   expect tab.is_visible("Afternoon 1 of 8") and tab.texts(css(".lane")) == other.texts(css(".lane"))
   tab.click("Report")
   expect tab.is_visible("Play 8 more afternoons to earn your title.")
@@ -110,10 +99,10 @@ test "each result says if its pick couldn't be saved, and no notice covers a cle
 
   tab.click("Next afternoon")
   expect_lanes_uncovered(tab)
-  wait(16s)
+  wait_for_tea()
   expect_all_four_in_view(tab, phone, ["Watch again"], ".join")
   expect_lanes_uncovered(tab)
-  tab.click(css(".desk-0 .join"))
+  join_line(tab, 0)
   expect_all_four_in_view(tab, phone, ["Skip", "Next afternoon"], ".stopwatch")
   expect_lanes_uncovered(tab)
   tab.click("Skip")
@@ -133,7 +122,7 @@ test "the notice leaves room for the race in any window, and for a result's warn
   set_time_limit(120s)
   tab = open_at_tea(entries: learner(afternoons: 4))
   tab.set_storage_full(true)
-  tab.click(css(".desk-{desk_of(4, :fewest_heads)} .join"))
+  join_line(tab, desk_of(4, :fewest_heads))
   expect tab.is_visible(pick_notice)
   expect_any_roomy_window_fits(tab, ["Skip", "Next afternoon"], ".stopwatch")
 
@@ -156,14 +145,14 @@ test "a failed pick's notice stays with its own afternoon" {
   expect not speaks_of_saving(tab)
   tab.click("Back to the report")
   tab.click("Practice Head count")
-  wait(16s)
-  tab.click(css(".desk-0 .join"))
+  wait_for_tea()
+  join_line(tab, 0)
   tab.click("Skip")
   expect not speaks_of_saving(tab)
 
   // It's still true when another tab's pick has taken its place.
   tab.set_storage_full(false)
-  _ = join_maud_in_new_tab()
+  _ = join_in_new_tab(1)
   tab.click("Report")
   tab.click("Hall")
   expect tab.is_visible("A ghost beat you by 13 minutes") and tab.is_visible(pick_notice)
@@ -206,7 +195,7 @@ test "a look back at an unsaved pick ends when another tab's save takes its plac
   tab.click("Report")
   tab.click("Look back at afternoon 1")
   tab.set_storage_full(false)
-  _ = join_maud_in_new_tab()
+  _ = join_in_new_tab(1)
   expect tab.is_visible("Afternoon 1 of 8")
 }
 
@@ -269,7 +258,7 @@ test "every change is saved and followed by both tabs, or else the player is tol
       }
     }
 
-    wait(100ms)
+    wait_for_other_tabs()
     if not is_full {
       expect (saved_diary(tab).seed != seed) == has_own_seed[seat]
       seed = saved_diary(tab).seed

@@ -1,6 +1,6 @@
 import test_tabs { BoundingBox, BrowserTab, css, wait }
 import ./dealer { deal, longest_queue }
-import ./playing { open_at_tea, open_game, open_report }
+import ./playing { join_line, open_at_tea, open_game, open_report, wait_for_result, wait_for_tea }
 import ./samples { learner, term_of }
 
 with test_tabs
@@ -149,9 +149,7 @@ test "all four clerks fit any window from 390 by 664, with a mouse or a touch sc
   set_time_limit(120s)
 
   // The eighth afternoon has the longest name and the longest button.
-  tab = open_game(entries: term_of(List.filled(7, 0)), is_touch: each(false, true))
-  tab.click("Start watching")
-  wait(16s)
+  tab = open_at_tea(entries: term_of(List.filled(7, 0)), is_touch: each(false, true))
   expect_any_roomy_window_fits(tab, ["Watch again"], ".join")
   tab.click("Watch again")
   expect_any_roomy_window_fits(tab, ["Skip", "Tea in 26 min"], ".join")
@@ -192,7 +190,7 @@ test "the hall is in view on starting, on watching again and on coming back from
     scroll_to_foot(tab)
     tab.press("enter")
     expect_all_four_in_view(tab, (390, 664), ["Skip", countdown][2 - controls..], ".join")
-    wait(16s)
+    wait_for_tea()
   }
 
   tab.click("Report")
@@ -218,12 +216,12 @@ test "each practice hall begins in view, however far the report or the result wa
     tab.press("enter")
     expect tab.is_visible("Practice {round} of 4")
     expect_preview_in_view(tab)
-    wait(16s)
+    wait_for_tea()
     expect_all_four_in_view(tab, (390, 664), ["Watch again"], ".join")
-    tab.click(css(".desk-1 .join"))
+    join_line(tab, 1)
     controls: List<Text> = if round < 4 { ["Skip", "Next hall"] } else { ["Skip"] }
     expect_all_four_in_view(tab, (390, 664), controls, ".stopwatch")
-    wait(8s)
+    wait_for_result()
   }
 
   expect tab.is_focused("Practice again") and not tab.overflows_horizontally(css("html"))
@@ -237,6 +235,6 @@ test "a practice's longer masthead leaves room for all four clerks, on a touch s
   tab = open_game(entries: term_of([0]), is_touch: true)
   tab.click("Report")
   tab.click("Practice Scroll count")
-  wait(16s)
+  wait_for_tea()
   expect_any_roomy_window_fits(tab, ["Watch again"], ".join")
 }

@@ -1,7 +1,9 @@
-import test_tabs { BrowserTab, css, open_tab, wait }
-import ./playing { erase_in, findings, open_at_tea, open_game, open_report }
-import ./samples { learner, term_of }
+import test_tabs { BrowserTab, css }
 import ./dealer
+import ./playing {
+  erase_in_new_tab, findings, join_in_new_tab, join_line, open_at_tea, open_game, open_report,
+}
+import ./samples { learner, term_of }
 
 with test_tabs
 
@@ -14,7 +16,7 @@ const counts_heads =
 
 test "a habit that's been outgrown stays in its own term" {
   tab = open_at_tea(entries: learner(afternoons: 15))
-  tab.click(css(".desk-{dealer.deal(1, 15).quickest} .join"))
+  join_line(tab, dealer.deal(1, 15).quickest)
   tab.click("Skip")
   tab.click("Read your report")
   expect findings(tab) == ["Term 2", "Reader of Clerks", "8 of 8", "0 min"]
@@ -59,15 +61,11 @@ test "with nothing played, the report is on Term 1 and lists no term" {
 
 test "a term isn't finished while its last race runs, even if another tab has played on" {
   first = open_at_tea(entries: learner(afternoons: 15))
-  first.click(css(".desk-{dealer.deal(1, 15).quickest} .join"))
+  join_line(first, dealer.deal(1, 15).quickest)
   first.click("Report")
   expect chosen(first) == ["Term 1"]
 
-  second = open_tab("/")
-  second.click("Start watching")
-  wait(16s)
-  second.click(css(".desk-3 .join"))
-  wait(100ms)
+  _ = join_in_new_tab(3)
   expect listed(first) == [
     "Term 3", "1 of 1", "0 min", "No title yet",
     "Term 2", "7 of 7", "0 min", "No title yet",
@@ -84,8 +82,7 @@ test "a term that another tab erases gives way to Term 1, but All afternoons sta
   (before, after) = each(("Term 2", "Term 1"), ("All afternoons", "All afternoons"))
   first = open_report(learner())
   first.click(before)
-  erase_in(open_tab("/"))
-  wait(100ms)
+  _ = erase_in_new_tab()
   expect findings(first) == [after, "The court is still watching you"]
 }
 

@@ -1,7 +1,8 @@
 import test_tabs { BrowserTab, css, open_tab, wait }
 import ./dealer { deal }
 import ./playing {
-  findings, join_fewest_heads, open_at_tea, open_game, open_report, saved_diary, warnings,
+  findings, join_fewest_heads, join_in_new_tab, join_line, join_next, open_at_tea, open_game,
+  open_report, saved_diary, wait_for_other_tabs, wait_for_result, wait_for_tea, warnings,
 }
 import ./samples { desk_of, learner, saved_entry, term_of }
 
@@ -58,15 +59,11 @@ test "only the unfinished term has a warning, and it owes nothing to the terms b
 test "the report's warning leaves out a running race, even if another tab has played past it" {
   // The fewest heads lose afternoons 1, 3 and 4, and win the fifth.
   first = open_at_tea(entries: learner(afternoons: 3))
-  first.click(css(".desk-{desk_of(3, :fewest_heads)} .join"))
+  join_line(first, desk_of(3, :fewest_heads))
   first.click("Report")
   expect findings(first)[2] == "1 of 3" and warnings(first).is_empty()
 
-  second = open_tab("/")
-  second.click("Start watching")
-  wait(16s)
-  second.click(css(".desk-{desk_of(4, :fewest_heads)} .join"))
-  wait(100ms)
+  _ = join_in_new_tab(desk_of(4, :fewest_heads))
   for scope in ["Term 1", "All afternoons"] {
     first.click(scope)
     expect findings(first)[2] == "2 of 4" and warnings(first).is_empty()
@@ -81,9 +78,7 @@ test "the report's warning leaves out a running race, even if another tab has pl
 fn play(tab: BrowserTab, lures: [Lure]) -> List<List<Text>> {
   var warned = List<List<Text>>()
   for lure in lures {
-    tab.click(css(".actions .primary"))
-    wait(16s)
-    tab.click(css(".desk-{desk_of(saved_diary(tab).entries.size, lure)} .join"))
+    join_next(tab, desk_of(saved_diary(tab).entries.size, lure))
     expect warnings(tab).is_empty()
     tab.click("Skip")
     warned.push(warnings(tab))
@@ -123,7 +118,7 @@ test "a right pick's result has the warning, but its look back and a practice ha
   tab.click("Back to the report")
   tab.click("Practice Head count")
   for round in 1..=4 {
-    wait(16s)
+    wait_for_tea()
     join_fewest_heads(tab)
     tab.click("Skip")
     expect tab.count(css(".sum")) == 4 and warnings(tab).is_empty()
@@ -136,14 +131,14 @@ test "a right pick's result has the warning, but its look back and a practice ha
 
 test "a warning can go away again, but not before the race has ended" {
   tab = open_at_tea(entries: learner(afternoons: 4))
-  tab.click(css(".desk-{desk_of(4, :dark_horse)} .join"))
+  join_line(tab, desk_of(4, :dark_horse))
   wait(2s)
   expect tab.is_visible("Your ghosts try the other three.") and warnings(tab).is_empty()
   tab.click("Report")
   expect findings(tab)[2..] == ["1 of 4", "41 min"] and warnings(tab) == [of_heads]
 
   tab.click("Back to the hall")
-  wait(8s)
+  wait_for_result()
   expect tab.is_visible("A ghost beat you by 27 minutes") and warnings(tab).is_empty()
   tab.click("Report")
   expect findings(tab)[2..] == ["1 of 5", "68 min"] and warnings(tab).is_empty()
@@ -191,7 +186,7 @@ test "a result has no warning once another tab has taken its afternoon out of th
   tab = open_game(entries: learner(afternoons: 4))
   expect play(tab, [:fewest_heads]) == [[of_heads]]
   tab.store(:local, "diary", `{"seed":1,"entries":[]}`)
-  wait(100ms)
+  wait_for_other_tabs()
   expect tab.is_visible("You picked the quickest line!") and warnings(tab).is_empty()
 }
 
