@@ -1,4 +1,5 @@
 import test_tabs { BoundingBox, BrowserTab, css, wait }
+import ./measuring { expect_report_top_in_view }
 import ./playing {
   findings, join_fewest_heads, join_line, open_at_tea, open_game, open_report, wait_for_result,
   wait_for_tea, watch_until_tea,
@@ -226,12 +227,6 @@ test "a double click on Back to the hall doesn't pick the line that appears unde
   expect tab.is_visible("Tea break. Pick your line!")
 }
 
-fn expect_title_and_way_back_in_view(tab: BrowserTab, width: Int, height: Int) {
-  for box in [tab.bounding_box(css(".report h2")), tab.bounding_box("Back to the hall")] {
-    expect 0.0 <= box.x <= F64(width) - box.width and 0.0 <= box.y <= F64(height) - box.height
-  }
-}
-
 test "Read your report opens on the title and Back to the hall, even by a double click" {
   set_time_limit(120s)
   tab = open_at_tea(entries: learner(afternoons: 7), is_touch: true)
@@ -247,7 +242,7 @@ test "Read your report opens on the title and Back to the hall, even by a double
     tab.click("Hall")
     if double_click_foot(tab, "Read your report", way_back) { covered += 1 }
     expect findings(tab) == ["Term 1", "Counter of Heads", "2 of 8", "95 min", "Head count"]
-    expect_title_and_way_back_in_view(tab, width, 664)
+    expect_report_top_in_view(tab, (width, 664))
   }
 
   expect covered > 0
@@ -268,10 +263,10 @@ test "the title and Back to the hall are in view with no afternoons, a warning o
   for (width, height) in [(390, 664), (1280, 800)] {
     tab.resize(width, height)
     tab.click("Report")
-    expect_title_and_way_back_in_view(tab, width, height)
+    expect_report_top_in_view(tab, (width, height))
     if not entries.is_empty() {
       tab.click("All afternoons")
-      expect_title_and_way_back_in_view(tab, width, height)
+      expect_report_top_in_view(tab, (width, height))
     }
 
     tab.click("Back to the hall")

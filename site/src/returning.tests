@@ -1,15 +1,10 @@
 // Coming back to the hall from a report that's been scrolled.
 import test_tabs { BrowserTab, css, wait }
+import ./measuring { scroll_down }
 import ./playing { open_game }
 import ./samples { learner }
 
 with test_tabs
-
-fn scroll_down(tab: BrowserTab, pixels: F64) {
-  tab.scroll_by(css(".masthead"), 0.0, pixels)
-  wait(1s)
-  expect tab.bounding_box(css(".masthead")).y < 0.0
-}
 
 fn expect_hall_from_top(tab: BrowserTab) {
   wait(1s)
@@ -25,7 +20,7 @@ test "the hall shows from its top after the Hall tab, a reload or Erase" {
   tab = open_game(entries: learner(afternoons: 8), is_touch: true)
   tab.resize(width, height)
   tab.click("Report")
-  scroll_down(tab, if way == :hall_tab { 35.0 } else { 5000.0 })
+  if way == :hall_tab { scroll_down(tab, pixels: 35.0) } else { scroll_down(tab) }
   match way {
     :hall_tab => {
       // A click would scroll the whole tab into view first.
@@ -58,7 +53,7 @@ test "whichever of the report's controls leads to the hall, it shows from its to
     tab.click("Hall")
     tab.click("Report")
     for _ in 0..stop { tab.press("tab") }
-    scroll_down(tab, 5000.0)
+    scroll_down(tab)
     is_last = tab.is_focused("Start over")
     tab.press(if stop == 0 { "left" } else { "enter" })
     if is_last {

@@ -5,12 +5,12 @@ import test_tabs { BrowserTab, css, open_tab }
 import ./dealer { deal }
 import ./diary { Diary, Entry }
 import ./hall { Desk }
+import ./measuring { expect_all_four_in_view, expect_any_roomy_window_fits }
 import ./playing {
   erase_in, findings, join_in_new_tab, join_line, join_next, open_at_tea, open_game, saved_diary,
   wait_for_other_tabs, wait_for_tea, warnings,
 }
 import ./samples { desk_of, learner }
-import ./scene { expect_all_four_in_view, expect_any_roomy_window_fits }
 
 with test_tabs
 

@@ -1,5 +1,9 @@
-import test_tabs { BoundingBox, BrowserTab, css, wait }
+import test_tabs { BrowserTab, css, wait }
 import ./dealer { deal, longest_queue }
+import ./measuring {
+  encloses, expect_all_four_in_view, expect_any_roomy_window_fits, expect_whole_line_in_view,
+  scroll_down, smallest_digit, window_of,
+}
 import ./playing { join_line, open_at_tea, open_game, open_report, wait_for_result, wait_for_tea }
 import ./samples { learner, term_of }
 
@@ -11,38 +15,6 @@ const windows = [
   (1920, 1080), (1280, 720), (992, 900), (900, 664), (768, 1024),
   (844, 390), (390, 800), (390, 664), (320, 568),
 ]
-
-// In pixels. A line of 12-pixel type is about this tall.
-const smallest_digit = 13.0
-
-fn encloses(outer: BoundingBox, inner: BoundingBox) -> Bool {
-  outer.x <= inner.x
-    and inner.x + inner.width <= outer.x + outer.width
-    and outer.y <= inner.y
-    and inner.y + inner.height <= outer.y + outer.height
-}
-
-// `last` is the class of whoever stands behind the petitioners.
-fn expect_whole_line_in_view(tab: BrowserTab, desk: Desk, heads: Int, last: Str, width: Int) {
-  room = tab.bounding_box(css(".desk-{desk} .room"))
-  expect room.x >= 0.0 and room.x + room.width <= F64(width)
-  expect encloses(tab.bounding_box(css(".desk-{desk}")), room)
-
-  waiting = ".desk-{desk} .petitioner .walker:not(.gone)"
-  people = tab.bounding_boxes(css("{waiting}, .desk-{desk} .{last}"))
-  digits = tab.bounding_boxes(css("{waiting} .scroll-count"))
-  robes = tab.bounding_boxes(css("{waiting} .robe"))
-  expect people.size == heads + 1 and digits.size == heads
-  for place, person in people {
-    expect encloses(room, person)
-    expect place == 0 or person.x > people[place - 1].x
-  }
-
-  for place, digit in digits {
-    expect digit.height >= smallest_digit and encloses(robes[place], digit)
-    for other, person in people { expect digit.overlaps(person) == (other == place) }
-  }
-}
 
 test "the longest line is wholly in view with the player behind it, and can be read" {
   set_time_limit(120s)
@@ -75,39 +47,8 @@ test "a wide screen shows all four lines at once" {
   (width, height) = each((1920, 1080), (1280, 720))
   tab = open_at_tea()
   tab.resize(width, height)
-  window = BoundingBox { x: 0.0, y: 0.0, width: F64(width), height: F64(height) }
+  window = window_of((width, height))
   expect tab.bounding_boxes(css(".lane")).count(lane => encloses(window, lane)) == 4
-}
-
-// `controls` is what the announcement offers, and `ends` is what each lane ends with.
-pub fn expect_all_four_in_view(tab: BrowserTab, size: (Int, Int), controls: List<Text>, ends: Str) {
-  window = BoundingBox { x: 0.0, y: 0.0, width: F64(size.0), height: F64(size.1) }
-  expect tab.texts(css(".actions > *")) == controls
-  announced = tab.bounding_boxes(css(".announcement > *, .actions > *"))
-  lanes = tab.bounding_boxes(css(".lane"))
-  expect lanes.size == 4 and (announced + lanes).all(box => encloses(window, box))
-  expect not any_overlap(announced + lanes)
-
-  // A lane cuts off whatever spills out of it.
-  parts = tab.bounding_boxes(css(".lane :is(h3, .ledger, .room, {ends})"))
-  expect parts.size == 16 and not any_overlap(parts)
-  for index, part in parts { expect encloses(lanes[index / 4], part) }
-}
-
-// Boxes that only touch don't count, even if their edges were rounded differently.
-fn any_overlap(boxes: [BoundingBox]) -> Bool {
-  for index, box in boxes {
-    inside = BoundingBox {
-      x: box.x + 0.1,
-      y: box.y + 0.1,
-      width: box.width - 0.2,
-      height: box.height - 0.2,
-    }
-
-    if boxes[..index].any(earlier => earlier.overlaps(inside)) { return true }
-  }
-
-  false
 }
 
 test "all four clerks are in view through the preview, tea and the race" {
@@ -131,20 +72,6 @@ test "all four clerks are in view through the preview, tea and the race" {
   expect_all_four_in_view(tab, size, ["Skip", "Next afternoon"], ".stopwatch")
 }
 
-// The widths are on both sides of each change of layout, and the heights take the picture from its
-// smallest to its largest.
-const roomy_widths = [390, 500, 639, 640, 991, 992, 1920]
-const roomy_heights = [664, 720, 830, 950]
-
-pub fn expect_any_roomy_window_fits(tab: BrowserTab, controls: List<Text>, ends: Str) {
-  for width in roomy_widths {
-    for height in roomy_heights {
-      tab.resize(width, height)
-      expect_all_four_in_view(tab, (width, height), controls, ends)
-    }
-  }
-}
-
 test "all four clerks fit any window from 390 by 664, with a mouse or a touch screen" {
   set_time_limit(120s)
 
@@ -158,12 +85,6 @@ test "all four clerks fit any window from 390 by 664, with a mouse or a touch sc
   expect_any_roomy_window_fits(tab, ["Skip", "Read your report"], ".stopwatch")
 }
 
-fn scroll_to_foot(tab: BrowserTab) {
-  tab.scroll_by(css(".palace"), 0.0, 2000.0)
-  wait(1s)
-  expect tab.bounding_box(css(".masthead")).y < 0.0
-}
-
 test "the next afternoon begins in view, however far the result was scrolled" {
   set_time_limit(120s)
   (size, is_by_key) =
@@ -172,7 +93,7 @@ test "the next afternoon begins in view, however far the result was scrolled" {
   tab.resize(size.0, size.1)
   tab.click("Join Maud’s line")
   tab.click("Skip")
-  scroll_to_foot(tab)
+  scroll_down(tab)
 
   // A key presses the button where it is, but a click first scrolls back as far as the button.
   if is_by_key { tab.press("enter") } else { tab.click("Next afternoon") }
@@ -187,7 +108,7 @@ test "the hall is in view on starting, on watching again and on coming back from
   countdown = "Tea in {deal(1, 1).preview_minutes()} min"
   for (button, controls) in [("Start watching", 1), ("Watch again", 2)] {
     tab.focus(button)
-    scroll_to_foot(tab)
+    scroll_down(tab)
     tab.press("enter")
     expect_all_four_in_view(tab, (390, 664), ["Skip", countdown][2 - controls..], ".join")
     wait_for_tea()
@@ -195,7 +116,7 @@ test "the hall is in view on starting, on watching again and on coming back from
 
   tab.click("Report")
   tab.focus("Back to the hall")
-  scroll_to_foot(tab)
+  scroll_down(tab)
   tab.press("enter")
   expect_all_four_in_view(tab, (390, 664), ["Watch again"], ".join")
 }
@@ -212,7 +133,7 @@ test "each practice hall begins in view, however far the report or the result wa
   tab.resize(390, 664)
   tab.focus("Practice Head count")
   for round in 1..=4 {
-    scroll_to_foot(tab)
+    scroll_down(tab)
     tab.press("enter")
     expect tab.is_visible("Practice {round} of 4")
     expect_preview_in_view(tab)
@@ -225,7 +146,7 @@ test "each practice hall begins in view, however far the report or the result wa
   }
 
   expect tab.is_focused("Practice again") and not tab.overflows_horizontally(css("html"))
-  scroll_to_foot(tab)
+  scroll_down(tab)
   tab.press("enter")
   expect_preview_in_view(tab)
 }

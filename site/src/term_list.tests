@@ -1,5 +1,6 @@
 import test_tabs { BrowserTab, css }
 import ./dealer
+import ./measuring { expect_report_top_in_view }
 import ./playing {
   erase_in_new_tab, findings, join_in_new_tab, join_line, open_at_tea, open_game, open_report,
 }
@@ -86,24 +87,20 @@ test "a term that another tab erases gives way to Term 1, but All afternoons sta
   expect findings(first) == [after, "The court is still watching you"]
 }
 
-fn is_title_in_view(tab: BrowserTab) -> Bool {
-  tab.bounding_boxes(css(".scope, .report h2")).all(box => 0.0 <= box.y <= 664.0 - box.height)
-}
-
 test "a diary of 4,000 afternoons opens on Term 500, and any other can be reached" {
   set_time_limit(120s)
   tab = open_game(entries: term_of([0, 0, 0, 0, 1, 1, 1, 1]).repeat(499) + learner(afternoons: 8))
   tab.resize(390, 664)
   tab.click("Report")
   expect findings(tab) == ["Term 500", "Counter of Heads", "2 of 8", "95 min", "Head count"]
-  expect is_title_in_view(tab)
+  expect_report_top_in_view(tab, (390, 664))
 
   tab.click(css(".terms nav button", text: "50"))
   tab.click("Term 1")
   expect findings(tab) == ["Term 1", "Wanderer of the Hall", "2 of 8", "60 min"]
-  expect is_title_in_view(tab)
+  expect_report_top_in_view(tab, (390, 664))
 
   tab.click("All afternoons")
   expect tab.texts(css(".stats dd")) == ["1000 of 4000", "{499 * 60 + 95} min"]
-  expect is_title_in_view(tab)
+  expect_report_top_in_view(tab, (390, 664))
 }
