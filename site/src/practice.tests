@@ -1,6 +1,4 @@
-fn desk_of(lure: Lure, hall: Hall) -> Desk {
-  Desk(hall.lines.find_where(line => line.lure == lure) else never)
-}
+import ./samples { desk_in }
 
 test "a score counts each hall once, and blames the practiced kind only when it was taken and lost" (
   seed: u64,
@@ -12,7 +10,7 @@ test "a score counts each hall once, and blames the practiced kind only when it 
   for round, lure in [taken.0, taken.1, taken.2, taken.3] {
     hall = deal_practice(seed, practiced)[round]
     expect practice.hall() == hall
-    desk = desk_of(lure, hall)
+    desk = desk_in(hall, lure)
     lost = hall.lines[desk].wait() - (hall.lines.map(line => line.wait()).min() else never)
     expected.minutes_lost += lost
     if lost == 0 { expected.right += 1 } else if lure == practiced { expected.misled += 1 }

@@ -2,7 +2,7 @@
 import json
 import ./clerk { Clerk }
 import ./dealer { deal }
-import ./diary { Entry }
+import ./diary { Diary, Entry }
 import ./hall { Desk, Hall, Line }
 import ./lure { Lure }
 
@@ -58,9 +58,16 @@ pub fn term_of(picks: [Int]) -> List<Entry> {
   List.filled_by(picks.size, day => saved_entry(Lure.all[picks[day]], Lure.all[day / 2]))
 }
 
+pub fn desk_in(hall: Hall, lure: Lure) -> Desk {
+  Desk(hall.lines.find_where(line => line.lure == lure) else never)
+}
+
 // Where a kind of line stands on an afternoon of the diary whose seed is 1.
-pub fn desk_of(number: Size, lure: Lure) -> Desk {
-  Desk(deal(1, number).lines.find_where(line => line.lure == lure) else never)
+pub fn desk_on_afternoon(number: Size, lure: Lure) -> Desk { desk_in(deal(1, number), lure) }
+
+// The diary of someone who joins these lines, one each afternoon.
+pub fn diary_of(seed: u32, desks: [Desk]) -> Diary {
+  Diary { seed, entries: List.filled_by(desks.size, day => Entry(deal(seed, day), desks[day])) }
 }
 
 // The first afternoons of someone who plays the diary whose seed is 1. They take the fewest heads
@@ -74,6 +81,6 @@ pub fn learner(afternoons: Size = 16) -> List<Entry> {
       else => :moved_last
     }
 
-    Entry(hall, desk_of(number, lure))
+    Entry(hall, desk_in(hall, lure))
   })
 }

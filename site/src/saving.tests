@@ -2,15 +2,13 @@
 import json
 import random
 import test_tabs { BrowserTab, css, open_tab }
-import ./dealer { deal }
-import ./diary { Diary, Entry }
 import ./hall { Desk }
 import ./measuring { expect_all_four_in_view, expect_any_roomy_window_fits }
 import ./playing {
   erase_in, findings, join_in_new_tab, join_line, join_next, open_at_tea, open_game, saved_diary,
   wait_for_other_tabs, wait_for_tea, warnings,
 }
-import ./samples { desk_of, learner }
+import ./samples { desk_on_afternoon, diary_of, learner }
 
 with test_tabs
 
@@ -122,7 +120,7 @@ test "the notice leaves room for the race in any window, and for a result's warn
   set_time_limit(120s)
   tab = open_at_tea(entries: learner(afternoons: 4))
   tab.set_storage_full(true)
-  join_line(tab, desk_of(4, :fewest_heads))
+  join_line(tab, desk_on_afternoon(4, :fewest_heads))
   expect tab.is_visible(pick_notice)
   expect_any_roomy_window_fits(tab, ["Skip", "Next afternoon"], ".stopwatch")
 
@@ -158,10 +156,6 @@ test "a failed pick's notice stays with its own afternoon" {
   expect tab.is_visible("A ghost beat you by 13 minutes") and tab.is_visible(pick_notice)
   tab.click("Next afternoon")
   expect not speaks_of_saving(tab)
-}
-
-fn diary_of(seed: u32, desks: [Desk]) -> Diary {
-  Diary { seed, entries: List.filled_by(desks.size, day => Entry(deal(seed, day), desks[day])) }
 }
 
 test "a tab with unsaved picks builds on a save that it missed, and never replaces it" {

@@ -1,10 +1,12 @@
 import ./samples { saved_entry }
 
-fn diary_of(size: Size) -> List<Entry> { List.filled(size, saved_entry(:moved_last, :dark_horse)) }
+fn some_entries(size: Size) -> List<Entry> {
+  List.filled(size, saved_entry(:moved_last, :dark_horse))
+}
 
 // Each term's index, and the numbers of its afternoons.
 fn outline(size: Size, racing: Size?) -> List<(Size, List<Size>)> {
-  terms_of(played(diary_of(size), racing))
+  terms_of(played(some_entries(size), racing))
     .map(term => (term.index, term.afternoons.map(one => one.number)))
 }
 
@@ -22,7 +24,7 @@ test "a race that another tab has played past leaves a gap in its own term" {
 }
 
 fn opens_on(size: Size, racing: Size?) -> Scope {
-  opening_scope(terms_of(played(diary_of(size), racing)))
+  opening_scope(terms_of(played(some_entries(size), racing)))
 }
 
 test opens_on {

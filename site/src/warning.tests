@@ -4,7 +4,7 @@ import ./playing {
   findings, join_fewest_heads, join_in_new_tab, join_line, join_next, open_at_tea, open_game,
   open_report, saved_diary, wait_for_other_tabs, wait_for_result, wait_for_tea, warnings,
 }
-import ./samples { desk_of, learner, saved_entry, term_of }
+import ./samples { desk_on_afternoon, learner, saved_entry, term_of }
 
 with test_tabs
 
@@ -59,11 +59,11 @@ test "only the unfinished term has a warning, and it owes nothing to the terms b
 test "the report's warning leaves out a running race, even if another tab has played past it" {
   // The fewest heads lose afternoons 1, 3 and 4, and win the fifth.
   first = open_at_tea(entries: learner(afternoons: 3))
-  join_line(first, desk_of(3, :fewest_heads))
+  join_line(first, desk_on_afternoon(3, :fewest_heads))
   first.click("Report")
   expect findings(first)[2] == "1 of 3" and warnings(first).is_empty()
 
-  _ = join_in_new_tab(desk_of(4, :fewest_heads))
+  _ = join_in_new_tab(desk_on_afternoon(4, :fewest_heads))
   for scope in ["Term 1", "All afternoons"] {
     first.click(scope)
     expect findings(first)[2] == "2 of 4" and warnings(first).is_empty()
@@ -78,7 +78,7 @@ test "the report's warning leaves out a running race, even if another tab has pl
 fn play(tab: BrowserTab, lures: [Lure]) -> List<List<Text>> {
   var warned = List<List<Text>>()
   for lure in lures {
-    join_next(tab, desk_of(saved_diary(tab).entries.size, lure))
+    join_next(tab, desk_on_afternoon(saved_diary(tab).entries.size, lure))
     expect warnings(tab).is_empty()
     tab.click("Skip")
     warned.push(warnings(tab))
@@ -131,7 +131,7 @@ test "a right pick's result has the warning, but its look back and a practice ha
 
 test "a warning can go away again, but not before the race has ended" {
   tab = open_at_tea(entries: learner(afternoons: 4))
-  join_line(tab, desk_of(4, :dark_horse))
+  join_line(tab, desk_on_afternoon(4, :dark_horse))
   wait(2s)
   expect tab.is_visible("Your ghosts try the other three.") and warnings(tab).is_empty()
   tab.click("Report")
