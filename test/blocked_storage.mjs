@@ -13,8 +13,6 @@ function blockStorage() {
   }
 }
 
-setTimeout(() => assert.fail("the page stopped getting anywhere"), 300_000).unref();
-
 await withPage({ width: 390, height: 664, prepare: blockStorage }, async page => {
   await page.waitForText(".actions button", "Start watching");
   for (const [day, button] of ["Start watching", "Next afternoon"].entries()) {

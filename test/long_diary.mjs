@@ -2,9 +2,9 @@
 // Times the report of a diary of 4,000 afternoons, in the built page.
 import assert from "node:assert/strict";
 import { withPage } from "./support/browser.mjs";
+import { diaryOfLength } from "./support/diaries.mjs";
 
-const entry = { followed: "fewest_heads", winner: "fewest_scrolls", waited: 50, best: 37 };
-const diary = JSON.stringify({ seed: 1, entries: Array(4000).fill(entry) });
+const diary = diaryOfLength(4000);
 
 // Returns the milliseconds from pressing a button until the report on `scope` has been drawn.
 function timeToShow(page, button, scope) {
@@ -17,8 +17,6 @@ function timeToShow(page, button, scope) {
     return performance.now() - start;
   }, button, scope);
 }
-
-setTimeout(() => assert.fail("the page stopped getting anywhere"), 300_000).unref();
 
 await withPage({ width: 390, height: 664, diary }, async page => {
   await page.waitForText(".actions button", "Start watching");

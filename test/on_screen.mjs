@@ -3,8 +3,9 @@
 // the player can really see. site/src/playing.tests has that hall's figures.
 import assert from "node:assert/strict";
 import { withPage } from "./support/browser.mjs";
+import { diaryOfLength } from "./support/diaries.mjs";
 
-const diary = `{"seed":1,"entries":[]}`;
+const diary = diaryOfLength(0);
 const heard = ["35", "43", "1125", "2322"];
 const waiting = ["245552", "1111112", "5666", "4515324"];
 const longestWait = 62;
@@ -159,8 +160,6 @@ async function play(page) {
   await checkEveryMarkShows(page);
   await checkTapesAgainstKey(page, ".trail", waiting);
 }
-
-setTimeout(() => assert.fail("the page stopped getting anywhere"), 300_000).unref();
 
 const windows = [[1280, 800], [390, 664]];
 const colorSettings = [

@@ -4,9 +4,9 @@
 import assert from "node:assert/strict";
 import { setTimeout as sleep } from "node:timers/promises";
 import { withPage } from "./support/browser.mjs";
+import { diaryOfLength } from "./support/diaries.mjs";
 
-const entry = { followed: "fewest_heads", winner: "fewest_scrolls", waited: 50, best: 37 };
-const diary = JSON.stringify({ seed: 1, entries: [entry] });
+const diary = diaryOfLength(1);
 const erase = "dialog .danger";
 
 async function ask(page) {
@@ -42,8 +42,6 @@ async function play(page) {
   await page.freezeAfter(2000);
   assert.equal(await afternoonsAfterErase(page), 0, "a press after two seconds erases");
 }
-
-setTimeout(() => assert.fail("the page stopped getting anywhere"), 300_000).unref();
 
 for (const motion of ["no-preference", "reduce"]) {
   const media = { "prefers-reduced-motion": motion };

@@ -1,11 +1,15 @@
 // Opens the built site in Chromium, in real time, and reads what's on the screen. Stet's own tabs
 // can't: they read no pixel outside a canvas, and a wait there finishes every transition.
+import assert from "node:assert/strict";
 import { spawn } from "node:child_process";
 import { once } from "node:events";
 import { mkdtemp, readFile, rm } from "node:fs/promises";
 import { createServer } from "node:http";
 import { tmpdir } from "node:os";
 import { extname, join } from "node:path";
+
+// No wait here has a limit of its own, so this ends any script that's stuck in one.
+setTimeout(() => assert.fail("the page stopped getting anywhere"), 300_000).unref();
 
 const contentTypes = { ".html": "text/html", ".js": "text/javascript", ".css": "text/css" };
 
