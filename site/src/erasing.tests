@@ -1,9 +1,20 @@
-// Start over and its question, under a finger or a mouse.
+// Start over and its question, by touch, mouse and keyboard.
 import test_tabs { BrowserTab, css, wait }
 import ./playing { join_line, open_game, open_report, saved_diary, watch_until_tea }
 import ./samples { learner, term_of }
 
 with test_tabs
+
+test "starting over asks first" {
+  tab = open_game(entries: term_of([0, 1]))
+  tab.click("Report")
+  tab.click("Start over")
+  tab.click("Cancel")
+  expect tab.is_visible("Afternoon 3 of 8")
+  tab.click("Start over")
+  tab.click("Erase")
+  expect tab.is_visible("Afternoon 1 of 8") and tab.is_visible("Start watching")
+}
 
 // Presses whatever is at this point of the window. A dialog's backdrop counts as the dialog.
 fn press_at(tab: BrowserTab, x: F64, y: F64, is_touch: Bool) {

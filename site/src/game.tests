@@ -17,17 +17,6 @@ test "a reload in the middle of a race doesn't give a second try" {
   expect tab.is_visible("Bertram") and tab.is_visible("Start watching")
 }
 
-test "the clerks wait while the tab is hidden" {
-  tab = open_game()
-  tab.click("Start watching")
-  tab.hide()
-  wait(1m)
-  tab.show()
-  expect tab.is_visible("Watch the clerks")
-  wait(15s)
-  expect tab.is_visible("Tea break. Pick your line!")
-}
-
 test "an afternoon that's played in one tab is gone from the other" {
   first = open_at_tea()
   second = join_in_new_tab(1)

@@ -45,6 +45,12 @@ pub fn open_report(entries: List<Entry>) -> BrowserTab {
   tab
 }
 
+pub fn open_report_on_all(entries: List<Entry>) -> BrowserTab {
+  tab = open_report(entries)
+  tab.click("All afternoons")
+  tab
+}
+
 pub fn watch_until_tea(tab: BrowserTab) {
   tab.click("Start watching")
   wait_for_tea()
