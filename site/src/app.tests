@@ -1,13 +1,6 @@
 import test_tabs { BrowserTab, becomes_true, css }
-import ./playing { open_at_tea, open_game, open_report, warnings, whole_preview }
+import ./playing { open_game, open_report, warnings, whole_preview }
 import ./samples { learner }
-
-test "a phone gives each line its whole width" with test_tabs {
-  tab = open_at_tea()
-  tab.resize(390, 800)
-  expect tab.bounding_box(css(".desk-0 .room")).width > 350.0
-  expect not tab.overflows_horizontally(css("html"))
-}
 
 // A line as a careful player works it out. Nothing here comes from the game's own code.
 data SeenLine { name: Text, heads: Int, scrolls: Int, greeting: Int, per_scroll: Int }

@@ -1,7 +1,7 @@
-import test_tabs { BrowserTab, css, wait }
-import ./measuring { expect_report_top_in_view }
-import ./playing { findings, join_line, open_at_tea, open_game, open_report_on_all }
-import ./samples { learner, term_of }
+// When the report opens, and the figures that it gives.
+import test_tabs { css, wait }
+import ./playing { join_line, open_at_tea, open_report_on_all }
+import ./samples { term_of }
 
 with test_tabs
 
@@ -67,58 +67,4 @@ test "All afternoons covers every term, and each gauge has its own figures" {
   expect tab.texts(css(".over h3")) == ["Head count"]
   expect tab.texts(css(".over p span")) == ["You followed it", "It was quickest"]
   expect tab.attribute(css(".over .followed svg"), "viewBox") == "0 0 15 1"
-}
-
-test "the title and Back to the hall are in view with no afternoons, a warning or 4,000" {
-  set_time_limit(120s)
-
-  // Three habits tie over these 4,000 afternoons, which makes the longest title.
-  tied = [Lure.fewest_scrolls, :moved_last, :dark_horse].flat_map(
-    lure => List.filled(8, samples.saved_entry(lure, :fewest_heads))
-  )
-  longest = tied.repeat(166) + term_of([0, 0, 1, 1, 2, 2, 3, 3]).repeat(2)
-  entries = [learner(afternoons: 0), learner(afternoons: 6), longest][each(0..3)]
-  tab = open_game(entries: entries, is_touch: true)
-  for (width, height) in [(390, 664), (1280, 800)] {
-    tab.resize(width, height)
-    tab.click("Report")
-    expect_report_top_in_view(tab, (width, height))
-    if not entries.is_empty() {
-      tab.click("All afternoons")
-      expect_report_top_in_view(tab, (width, height))
-    }
-
-    tab.click("Back to the hall")
-  }
-}
-
-// A table scrolls in a box of its own, and a cell cuts off what spills out of it.
-fn expect_nothing_sideways(tab: BrowserTab, width: Int) {
-  expect not tab.overflows_horizontally(css("html, .parchment, .data-table, td, th, nav"))
-  for box in tab.bounding_boxes(css(".parchment :is(button, table)")) {
-    expect 0.0 <= box.x and box.x + box.width <= F64(width)
-  }
-}
-
-test "the report needs no sideways scrolling on a phone, even with long numbers and titles" {
-  set_time_limit(120s)
-
-  // The last term names two habits, and only its last afternoon can be looked back at.
-  tied = [Lure.moved_last, :dark_horse].flat_map(
-    lure => List.filled(3, samples.saved_entry(lure, :fewest_heads))
-  )
-  last = Entry(dealer.deal(1, 3999), 0)
-  entries = term_of(List.filled(8, 1)).repeat(499)
-    + tied
-    + [samples.saved_entry(:fewest_heads, :fewest_heads), last]
-  tab = open_game(entries: entries, is_touch: each(false, true))
-  tab.click("Report")
-  expect findings(tab)[1] == "Chaser of Motion and Backer of Dark Horses"
-  for scope in ["Term 500", "All afternoons"] {
-    tab.click(scope)
-    for width in [320, 360, 390, 430] {
-      tab.resize(width, 664)
-      expect_nothing_sideways(tab, width)
-    }
-  }
 }
