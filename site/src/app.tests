@@ -1,3 +1,4 @@
+// The whole page, played as a careful player would, and at random.
 import test_tabs { BrowserTab, becomes_true, css }
 import ./playing { open_game, open_report, warnings, whole_preview }
 import ./samples { learner }
@@ -154,4 +155,15 @@ test "a practice turns out just as a player works out from the screen" with test
   misled = picks.count(pick => pick.0 == kind and pick.1 > 0).with_noun("time", "times")
   expect tab.texts(css(".tally p"))
     == ["You got {right} of 4 right, and lost {lost} min. {kind} misled you {misled}."]
+}
+
+test "random steps from the report never make the page panic or hang" with test_tabs {
+  set_time_limit(120s)
+  tab = open_report(learner(afternoons: 11))
+  for button in each(["Term 2"], ["Look back at afternoon 3"], ["Practice Head count"]) {
+    tab.click(button)
+  }
+
+  tab.run_random_steps(60)
+  expect tab.is_visible("Pick the Quicker Line")
 }

@@ -1,3 +1,4 @@
+// A term's list of afternoons, and looking back at one of them.
 import json
 import test_tabs { BrowserTab, css }
 import ./playing {
