@@ -70,6 +70,15 @@ pub fn join_next(tab: BrowserTab, desk: Int) {
   join_line(tab, desk)
 }
 
+// Opens the game and loses its first race. Storage is left full, and the result on show.
+pub fn join_tancred_unsaved() -> BrowserTab {
+  tab = open_at_tea()
+  tab.set_storage_full(true)
+  tab.click("Join Tancred’s line")
+  tab.click("Skip")
+  tab
+}
+
 // Plays the saved diary's next afternoon in another tab, which is left in its race.
 pub fn join_in_new_tab(desk: Int) -> BrowserTab {
   tab = open_tab("/")
@@ -102,3 +111,8 @@ pub fn warnings(tab: BrowserTab) -> List<Text> { tab.texts(css(".forming p")) }
 pub fn saved_diary(tab: BrowserTab) -> Diary {
   json.try_decode<Diary>(tab.stored(:local, "diary") else "") else panic("a diary is saved")
 }
+
+pub const pick_notice = "This pick couldn’t be saved on this device."
+pub const erase_notice = "Start over couldn’t be saved on this device, so a reload may undo it."
+
+pub fn speaks_of_saving(tab: BrowserTab) -> Bool { tab.screen().contains("saved") }
