@@ -1,6 +1,6 @@
 // The whole page, played as a careful player would, and at random.
 import test_tabs { BrowserTab, becomes_true, css }
-import ./playing { open_game, open_report, warnings, whole_preview }
+import ./playing { open_game, open_report, waits, warnings, whole_preview }
 import ./samples { learner }
 
 // A line as a careful player works it out. Nothing here comes from the game's own code.

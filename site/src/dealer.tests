@@ -27,6 +27,29 @@ test "a hall depends on its seed and its afternoon, and on nothing else" {
   expect deal(7, 3) != deal(8, 3) and deal(7, 3) != deal(7, 4)
 }
 
+// Sums up every number that the dealer drew for a diary's first five terms.
+fn fingerprint(seed: u32) -> Int {
+  var total = 0
+  for afternoon in 0..40 {
+    for line in deal(seed, afternoon).lines {
+      clerk: List<Int> = [Int(line.lure), line.clerk.greeting, line.clerk.per_scroll]
+      for number in clerk + line.heard.map(it => Int(it)) + [0] + line.waiting.map(it => Int(it)) {
+        total = (total * 31 + number) % 1_000_000_007
+      }
+    }
+  }
+
+  total
+}
+
+// These are the halls that saved diaries were played in. If they change, mend the dealer.
+test fingerprint {
+  0             => 991_968_546
+  1             => 421_713_906
+  2_147_483_648 => 297_721_009
+  4_294_967_295 => 454_057_444
+}
+
 test "no desk is the lucky one" {
   halls = List.filled_by(400, afternoon => deal(1, afternoon))
   for desk in 0..4 {

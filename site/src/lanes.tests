@@ -1,6 +1,9 @@
 import random
 import test_tabs { becomes_true, css, wait }
-import ./playing { open_at_tea, open_game, wait_for_result, watch_until_tea, whole_race }
+import ./playing {
+  join_line, open_at_tea, open_game, wait_for_result, waits, watch_until_tea, whole_race,
+}
+import ./samples { learner, term_of }
 
 with test_tabs
 
@@ -130,4 +133,28 @@ test "a line that only looks quickest in a replay can't be joined there" {
   // Osric's line, as it's now drawn, takes 55 minutes and Maud's 56. But from tea, Maud's wins.
   tab.click("Watch again")
   expect tab.is_disabled("Join Osric’s line")
+}
+
+test "the largest seed's second term begins with the hall that it always has" {
+  tab = open_at_tea(entries: term_of(List.filled(8, 0)), seed: 4_294_967_295)
+  expect tab.is_visible("Afternoon 9 of 16")
+  expect tab.texts(css(".lane h3")) == ["Osric", "Maud", "Tancred", "Ysolde"]
+  for desk, scrolls in ["2 1 4 2 5", "1 1 2 2 2", "4 4 3", "2 4 3 3"] {
+    expect tab.texts(css(".desk-{desk} .walker:not(.gone) .scroll-count")).join(" ") == scrolls
+  }
+
+  tab.click("Join Osric’s line")
+  wait_for_result()
+  expect tab.is_visible("A ghost beat you by 20 minutes") and waits(tab) == [48, 44, 28, 40]
+  expect tab.texts(css(".lure")) == ["Moved last", "Fewest scrolls", "Fewest heads", "Dark horse"]
+}
+
+test "lines that tie share a place, and the next place is skipped" {
+  tab = open_at_tea(entries: learner(afternoons: 12))
+  join_line(tab, 0)
+  expect tab.is_visible("You join Dunstan’s line")
+  wait_for_result()
+  expect waits(tab) == [36, 55, 64, 55]
+  expect tab.texts(css(".stopwatch span"))
+    == ["You · 1st", "Ghost · 2nd", "Ghost · 4th", "Ghost · 2nd"]
 }

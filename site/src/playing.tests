@@ -6,7 +6,7 @@
 //   Tancred  1         2       1 1 2 5     5 6 6 6               4×1 + 23×2 = 50        fewest heads
 //   Ysolde   2         2       2 3 2 2     4 5 1 5 3 2 4         7×2 + 24×2 = 62        moved last
 import json
-import test_tabs { BrowserTab, css, open_blank_tab, open_tab, wait }
+import test_tabs { BrowserTab, becomes_true, css, open_blank_tab, open_tab, wait }
 import ./diary { Diary, Entry }
 
 // These are a little longer than any preview and any race take on the screen.
@@ -16,6 +16,10 @@ pub const whole_race = 8s
 pub fn wait_for_tea() { wait(whole_preview) }
 
 pub fn wait_for_result() { wait(whole_race) }
+
+pub fn wait_for_race_minute(tab: BrowserTab, minute: Int) {
+  expect becomes_true(whole_race, () => tab.texts(css(".stopwatch strong")).has("{minute} min"))
+}
 
 // Lets the other tabs hear of a save.
 pub fn wait_for_other_tabs() { wait(100ms) }
@@ -107,6 +111,11 @@ pub fn findings(tab: BrowserTab) -> List<Text> {
 }
 
 pub fn warnings(tab: BrowserTab) -> List<Text> { tab.texts(css(".forming p")) }
+
+// The minutes on each line's stopwatch.
+pub fn waits(tab: BrowserTab) -> List<Int> {
+  tab.texts(css(".stopwatch strong")).map(text => text.cut(' ').0.to_int() else never)
+}
 
 pub fn saved_diary(tab: BrowserTab) -> Diary {
   json.try_decode<Diary>(tab.stored(:local, "diary") else "") else panic("a diary is saved")

@@ -2,7 +2,7 @@
 import test_tabs { BrowserTab, css, wait }
 import ./playing {
   erase_in_new_tab, findings, join_fewest_heads, join_in_new_tab, join_line, open_at_tea,
-  open_report, saved_diary, wait_for_result, wait_for_tea,
+  open_report, saved_diary, wait_for_result, wait_for_tea, waits,
 }
 import ./samples { desk_in, learner }
 
@@ -23,10 +23,6 @@ test "a score counts each hall once, and blames the practiced kind only when it 
     expect practice.score(desk) == expected
     expect practice.move_on(desk) == (round < 3)
   }
-}
-
-fn waits(tab: BrowserTab) -> List<Int> {
-  tab.texts(css(".stopwatch strong")).map(text => text.cut(' ').0.to_int() else never)
 }
 
 data HallResult { queues: List<Text>, place: Text, winner: Text, lost: Int }

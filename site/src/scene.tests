@@ -2,7 +2,7 @@
 import test_tabs { css }
 import ./dealer { deal, longest_queue }
 import ./measuring { expect_whole_line_in_view, smallest_digit }
-import ./playing { open_at_tea }
+import ./playing { open_at_tea, wait_for_race_minute, wait_for_result }
 
 with test_tabs
 
@@ -38,4 +38,16 @@ test "the longest line is wholly in view with the player behind it, and can be r
 
     expect not tab.overflows_horizontally(css("html"))
   }
+}
+
+test "a picture is described by who's left in its line, and a result's by who waited at tea" {
+  tab = open_at_tea()
+  mauds = css(".desk-1 .scene")
+  tab.click("Join Tancred’s line")
+  wait_for_race_minute(tab, 36)
+  expect tab.name_of(mauds) == "Scrolls carried, from the front: 2"
+  wait_for_race_minute(tab, 37)
+  expect tab.name_of(mauds) == "Every petitioner has been heard."
+  wait_for_result()
+  expect tab.name_of(mauds) == "Scrolls carried, from the front: 1, 1, 1, 1, 1, 1, 2"
 }

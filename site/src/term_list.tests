@@ -87,6 +87,23 @@ test "a term that another tab erases gives way to Term 1, but All afternoons sta
   expect findings(first) == [after, "The court is still watching you"]
 }
 
+fn terms_listed(tab: BrowserTab) -> List<Text> { tab.texts(css(".terms td:first-child")) }
+
+fn ten_terms_down_from(newest: Int) -> List<Text> {
+  List.filled_by(10, row => "Term {newest - row}")
+}
+
+test "ten terms need no pages, and the eleventh puts Term 1 on a second" {
+  entries = term_of(List.filled(8, 0)).repeat(10)
+  ten = open_report(entries)
+  expect terms_listed(ten) == ten_terms_down_from(10) and ten.count(css(".terms nav")) == 0
+
+  eleven = open_report(entries + term_of([0]))
+  expect findings(eleven)[0] == "Term 10" and terms_listed(eleven) == ten_terms_down_from(11)
+  eleven.click(css(".terms nav button", text: "2"))
+  expect findings(eleven)[0] == "Term 10" and terms_listed(eleven) == ["Term 1"]
+}
+
 test "a diary of 4,000 afternoons opens on Term 500, and any other can be reached" {
   set_time_limit(120s)
   tab = open_game(entries: term_of([0, 0, 0, 0, 1, 1, 1, 1]).repeat(499) + learner(afternoons: 8))

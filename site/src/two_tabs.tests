@@ -6,8 +6,9 @@ import test_tabs { BrowserTab, css, open_tab, wait }
 import ./diary { Diary }
 import ./hall { Desk }
 import ./playing {
-  erase_in, erase_in_new_tab, findings, join_in_new_tab, join_next, join_tancred_unsaved,
-  open_at_tea, saved_diary, wait_for_other_tabs, wait_for_result, watch_until_tea,
+  erase_in, erase_in_new_tab, erase_notice, findings, join_in_new_tab, join_next,
+  join_tancred_unsaved, open_at_tea, open_game, pick_notice, saved_diary, speaks_of_saving,
+  wait_for_other_tabs, wait_for_result, watch_until_tea,
 }
 import ./samples { diary_of, term_of }
 
@@ -109,6 +110,27 @@ test "unsaved picks go when another tab saves, even one whose race is still runn
   expect tab.is_visible("Afternoon 2 of 8") and tab.is_visible("Start watching")
 }
 
+test "when both tabs have an unsaved pick, the next to save wins, and the other keeps its result" {
+  (first, second) = (open_at_tea(), open_tab("/"))
+  watch_until_tea(second)
+  first.set_storage_full(true)
+  first.click("Join Tancred’s line")
+  second.click("Join Maud’s line")
+  wait_for_result()
+  first.set_storage_full(false)
+  join_next(first, 0)
+  wait_for_other_tabs()
+  expect second.is_visible("You picked the quickest line!") and second.is_visible(pick_notice)
+
+  result = second.screen()
+  second.click("Report")
+  expect findings(second)[2..] == ["0 of 2", "46 min"]
+  second.click("Hall")
+  expect second.screen() == result
+  second.click("Next afternoon")
+  expect second.is_visible("Afternoon 3 of 8") and not speaks_of_saving(second)
+}
+
 test "a tab with an unsaved pick follows another tab's Start over, and saves in the new diary" {
   tab = join_tancred_unsaved()
   tab.set_storage_full(false)
@@ -148,4 +170,24 @@ test "a look back at an unsaved pick ends when another tab's save takes its plac
   tab.set_storage_full(false)
   _ = join_in_new_tab(1)
   expect tab.is_visible("Afternoon 1 of 8")
+}
+
+test "a Start over that couldn't be saved is undone by another tab's save, and its notice goes" {
+  tab = open_game(entries: term_of([0]))
+  tab.set_storage_full(true)
+  erase_in(tab)
+  expect tab.is_visible("Afternoon 1 of 8") and tab.is_visible(erase_notice)
+  tab.set_storage_full(false)
+  _ = join_in_new_tab(0)
+  expect tab.is_visible("Afternoon 3 of 8") and not speaks_of_saving(tab)
+}
+
+test "a Start over that couldn't be saved isn't undone by an earlier save that the tab missed" {
+  tab = open_game(entries: term_of([0]))
+  tab.store(:local, "diary", json.encode(diary_of(1, [0, 0])), is_heard: false)
+  tab.set_storage_full(true)
+  erase_in(tab)
+  tab.set_storage_full(false)
+  join_next(tab, 0)
+  expect saved_diary(tab).seed != 1 and saved_diary(tab).entries.size == 1
 }
