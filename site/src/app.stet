@@ -19,7 +19,7 @@ claim never uses Stage.turn_to except [
   game.begin_next_afternoon,
   game.return_to_hall,
   game.start_over,
-  game.follow_saved_diary,
+  game.follow_diary,
 ]
 
 view Page() {

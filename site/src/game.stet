@@ -1,10 +1,10 @@
 // The page's state: the saved diary, the afternoon that's on show, and the clock that drives it.
 import browser
-import storage
 import ./afternoon { Afternoon }
-import ./diary { Date, Diary, Entry }
+import ./diary { Date, Entry }
 import ./hall { Desk }
 import ./lure { Lure }
+import ./saving
 import ./stage { Stage }
 import ./terms { Played, Scope }
 
@@ -18,19 +18,10 @@ pub table Screen | label: Str {
 
 pub var screen = Screen.hall
 
-// A slot whose save has failed stops hearing other tabs. So one slot only reads the diary, and
-// another only writes it.
-var blank_diary = new_diary()
-live saved = storage.slot("diary", @blank_diary, on.outside_change: follow_saved_diary())
-live writer = storage.slot("diary", @blank_diary, shows_notice: false)
+pub live keeper = saving.diary_keeper(on.outside_change: follow_diary())
+pub live entries = @keeper.diary.entries
 
-// What this tab couldn't save is its diary, until the next save that works in any tab.
-var unsaved: Diary? = none
-live current = @unsaved else @saved.value
-
-pub live entries = @current.entries
-
-var on_stage = Stage(@current.next_date())
+var on_stage = Stage(@keeper.diary.next_date())
 pub live date = @on_stage.date
 pub live shown = @on_stage.shown()
 pub live cast = @on_stage.cast()
@@ -42,18 +33,6 @@ live racing = if @on_stage.today.phase is :racing(_, _) { some(@date.number) } e
 pub live reportable = terms.played(@entries, @racing)
 pub live listed_terms = terms.terms_of(@reportable)
 pub var scope = Scope.term(0)
-
-// The player is told of a diary that couldn't be read as the page opened, until they start watching
-// or another tab replaces it.
-var is_loss_news = @saved.is_unreadable
-pub live has_lost_diary = @is_loss_news and @saved.is_unreadable
-
-// The announcement tells of a failed save, since the slot's own notice would cover a line. Once a
-// line has been joined in the real afternoon, that pick is this tab's latest save.
-pub live is_pick_unsaved =
-  @writer.has_failed and @detour is none and @on_stage.today.chosen() is not none
-
-pub live is_erasure_unsaved = @unsaved is not none and @entries.is_empty()
 
 // How long a palace minute lasts on the screen.
 pub live minute_length = if @shown.chosen() is none {
@@ -79,20 +58,20 @@ task run_clock {
 }
 
 pub fn watch() {
-  @is_loss_news = false
+  @keeper.dismiss_loss()
   @on_stage.watch()
   scroll_to_top()
 }
 
 // The choice is saved at once, so reloading in the middle of a losing race doesn't undo it.
 pub fn join(desk: Desk) {
-  // A tab that was frozen may only now learn that another has played this afternoon.
-  @saved.read_again()
+  // A tab that was frozen may only now learn that another has played this afternoon. Once it has
+  // followed the diary, a real afternoon that's still at tea is the diary's next.
+  @keeper.read_again()
+  follow_diary()
 
   entry = @on_stage.join(desk) else return
-  var longer = @current
-  if not longer.record(@date, entry) { panic("only a diary's next afternoon can be at tea") }
-  save(longer)
+  @keeper.record(@date, entry)
 }
 
 pub fn skip() { @on_stage.skip() }
@@ -149,23 +128,15 @@ pub fn return_to_hall() {
 }
 
 pub fn start_over() {
-  save(new_diary())
+  @keeper.start_over()
   turn_to_next_date()
   enter_hall()
 }
 
-fn save(take changed: Diary) {
-  @writer.set(changed)
-  @saved.read_again()
-  @unsaved = if @writer.has_failed { changed } else { none }
-}
-
-fn follow_saved_diary() {
-  // Clearing the storage, as someone might to make room, isn't a save.
-  if @saved.found is not none { @unsaved = none }
-
+// Brings what's on show into line with a diary that another tab may have changed.
+fn follow_diary() {
   // An afternoon that has been played or erased in another tab can't be played here.
-  next = @current.next_date()
+  next = @keeper.diary.next_date()
   if next.seed != @date.seed or (@on_stage.today.chosen() is none and next != @date) {
     turn_to_next_date()
   }
@@ -184,12 +155,13 @@ fn follow_saved_diary() {
 // Whether the diary has the pick that was made in this afternoon.
 fn has_pick(played_on: Date, afternoon: Afternoon) -> Bool {
   desk = afternoon.chosen() else return false
-  played_on.seed == @current.seed and @entries.get(played_on.number) == Entry(afternoon.hall, desk)
+  played_on.seed == @keeper.diary.seed
+    and @entries.get(played_on.number) == Entry(afternoon.hall, desk)
 }
 
-fn turn_to_next_date() { @on_stage.turn_to(@current.next_date()) }
+fn turn_to_next_date() { @on_stage.turn_to(@keeper.diary.next_date()) }
 
-fn date_of(number: Size) -> Date { Date { seed: @current.seed, number } }
+fn date_of(number: Size) -> Date { Date { seed: @keeper.diary.seed, number } }
 
 fn enter_hall() {
   @screen = :hall
@@ -198,5 +170,3 @@ fn enter_hall() {
 
 // All four clerks are in view from there, and so is the report's title.
 fn scroll_to_top() { Window.scroll("html", 0, 0) }
-
-fn new_diary() -> Diary { Diary { seed: u32(Random.below(1 << 32)) } }

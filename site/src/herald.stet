@@ -5,6 +5,7 @@ import ./dealer { afternoons_per_term }
 import ./diary { Entry }
 import ./game
 import ./hall { Desk }
+import ./notices { LostDiary, UnsavedPick, UnsavedStartOver }
 import ./practice { Practice, halls_per_practice }
 import ./warning { Warning }
 
@@ -25,15 +26,9 @@ view Announcement() {
       <h2>"Always in the wrong line?"</h2>
       <p>
         "Watch four palace clerks at work, then join the line that will get you to a desk first."
-        if game.is_erasure_unsaved {
-          <strong class="unsaved">
-            " Start over couldn’t be saved on this device, so a reload may undo it."
-          </strong>
-        }
+        <UnsavedStartOver/>
       </p>
-      if game.has_lost_diary {
-        <p class="lost-diary">"Your saved afternoons couldn’t be read, so a new diary begins."</p>
-      }
+      <LostDiary/>
     }
     :watching(_) | :rewatching(_) => {
       <h2>"Watch the clerks"</h2>
@@ -66,13 +61,6 @@ view Outcome(chosen: Desk) {
     </p>
   }
   <Warning lures={game.warning}/>
-}
-
-// The race says this too, since a reload would leave its result unseen.
-view UnsavedPick() {
-  if game.is_pick_unsaved {
-    <strong class="unsaved">" This pick couldn’t be saved on this device."</strong>
-  }
 }
 
 view Actions() {
