@@ -1,10 +1,11 @@
 import widgets/dialog
 import widgets/tabs
 import ./dealer { afternoons_per_term }
-import ./game { Screen }
+import ./game
 import ./lanes { Lanes }
 import ./practice { halls_per_practice }
 import ./report { Report }
+import ./screens { Screen }
 import ./stage { Stage }
 
 // No handler erases the diary without asking, and nothing else writes to it but a pick.
@@ -17,7 +18,7 @@ claim before Storage.set { dialog.confirm returned true or Stage.join returned s
 // Only these turn the stage to another real afternoon.
 claim never uses Stage.turn_to except [
   game.begin_next_afternoon,
-  game.return_to_hall,
+  game.move_on_from_report,
   game.start_over,
   game.follow_diary,
 ]
@@ -31,15 +32,18 @@ view Page() {
         id="screens"
         aria-label="Screens"
         items={Screen.all}
-        selected={game.screen}
-        on.select={game.show(value)}
+        selected={screens.current}
+        on.select={match value {
+          :hall => screens.switch_to(:hall)
+          :report => game.open_report()
+        }}
       >
         view label(screen) { {screen.label} }
       </tabs.Tabs>
     </header>
     <main>
       <tabs.Panel id="screens">
-        match game.screen {
+        match screens.current {
           :hall => <Lanes/>
           :report => <Report/>
         }

@@ -1,22 +1,12 @@
-// The page's state: the saved diary, the afternoon that's on show, and the clock that drives it.
-import browser
+// The game's state, which is the afternoon and the report that are on show, and the player's moves.
 import ./afternoon { Afternoon }
 import ./diary { Date, Entry }
 import ./hall { Desk }
 import ./lure { Lure }
 import ./saving
+import ./screens
 import ./stage { Stage }
 import ./terms { Played, Scope }
-
-const preview_minute = 520ms
-const whole_race = 7s
-
-pub table Screen | label: Str {
-  hall           | "Hall"
-  report         | "Report"
-}
-
-pub var screen = Screen.hall
 
 pub live keeper = saving.diary_keeper(on.outside_change: follow_diary())
 pub live entries = @keeper.diary.entries
@@ -34,33 +24,10 @@ pub live reportable = terms.played(@entries, @racing)
 pub live listed_terms = terms.terms_of(@reportable)
 pub var scope = Scope.term(0)
 
-// How long a palace minute lasts on the screen.
-pub live minute_length = if @shown.chosen() is none {
-  preview_minute
-} else {
-  whole_race / @shown.hall.longest_wait()
-}
-
-// The page always opens on the hall, so the browser mustn't put back the report's scroll.
-task forget_scroll { window.history.scroll_restoration = :manual }
-
-task run_clock {
-  run while @shown.is_running() and @screen == :hall
-  restart on @minute_length
-
-  loop {
-    await sleep(@minute_length)
-
-    // A hidden tab gets no frames, so the clerks wait for the player to come back.
-    if not Window.is_visible() { _ = await Window.next_frame() }
-    @on_stage.tick()
-  }
-}
-
 pub fn watch() {
   @keeper.dismiss_loss()
   @on_stage.watch()
-  scroll_to_top()
+  screens.scroll_to_top()
 }
 
 // The choice is saved at once, so reloading in the middle of a losing race doesn't undo it.
@@ -74,6 +41,8 @@ pub fn join(desk: Desk) {
   @keeper.record(@date, entry)
 }
 
+pub fn tick() { @on_stage.tick() }
+
 pub fn skip() { @on_stage.skip() }
 
 pub fn begin_next_afternoon() {
@@ -81,18 +50,12 @@ pub fn begin_next_afternoon() {
   watch()
 }
 
-pub fn show(wanted: Screen) {
-  match wanted {
-    :hall => enter_hall()
-    :report => show_report(terms.opening_scope(@listed_terms))
-  }
-}
+pub fn open_report() { show_report(terms.opening_scope(@listed_terms)) }
 
 pub fn show_report(wanted: Scope) {
   @on_stage.end_detour()
-  @screen = :report
   @scope = wanted
-  scroll_to_top()
+  screens.switch_to(:report)
 }
 
 pub fn return_to_report() { show_report(@scope) }
@@ -102,35 +65,38 @@ pub fn can_look_back(one: Played) -> Bool {
 }
 
 pub fn look_back(number: Size) {
-  if @on_stage.look_back(date_of(number), @entries[number]) { enter_hall() }
+  if @on_stage.look_back(date_of(number), @entries[number]) { screens.switch_to(:hall) }
 }
 
 // The halls owe nothing to the diary's seed, so they tell nothing of afternoons to come.
 pub fn begin_practice(lure: Lure) {
   @on_stage.begin_practice(Random.bytes(8).load_le64(0), lure)
-  enter_hall()
+  screens.switch_to(:hall)
 }
 
 pub fn begin_next_hall() {
   @on_stage.begin_next_hall()
-  scroll_to_top()
+  screens.scroll_to_top()
 }
 
-pub fn return_to_hall() {
+// This is Back to the hall. A term's last result leads only to the report, so this is the way on
+// from there. Unlike the Hall tab, it leaves behind an afternoon that's over.
+pub fn move_on_from_report() {
   is_over = match @on_stage.today.phase {
     :settled(_) => true
+    // If another tab's save has taken this pick's place, the result would count for nothing.
     :racing(_, _) => not has_pick(@date, @on_stage.today)
     else => false
   }
 
   if is_over { turn_to_next_date() }
-  enter_hall()
+  screens.switch_to(:hall)
 }
 
 pub fn start_over() {
   @keeper.start_over()
   turn_to_next_date()
-  enter_hall()
+  screens.switch_to(:hall)
 }
 
 // Brings what's on show into line with a diary that another tab may have changed.
@@ -144,7 +110,7 @@ fn follow_diary() {
   // Nor can a pick that's gone be looked back at, or an erased term reported on.
   if @detour is some(:looking_back(past)) and not has_pick(past, @shown) {
     @on_stage.end_detour()
-    enter_hall()
+    screens.switch_to(:hall)
   }
 
   if @scope is :term(_) and @scope.select(@reportable).is_empty() {
@@ -162,11 +128,3 @@ fn has_pick(played_on: Date, afternoon: Afternoon) -> Bool {
 fn turn_to_next_date() { @on_stage.turn_to(@keeper.diary.next_date()) }
 
 fn date_of(number: Size) -> Date { Date { seed: @keeper.diary.seed, number } }
-
-fn enter_hall() {
-  @screen = :hall
-  scroll_to_top()
-}
-
-// All four clerks are in view from there, and so is the report's title.
-fn scroll_to_top() { Window.scroll("html", 0, 0) }

@@ -78,7 +78,7 @@ view Actions() {
     :racing(_, _) | :settled(_) => match game.detour {
       none if (game.date.number + 1) % afternoons_per_term == 0 => <Onward
         label="Read your report"
-        on.go={game.show(:report)}
+        on.go={game.open_report()}
       />
       none => <Onward label="Next afternoon" on.go={game.begin_next_afternoon()}/>
       some(:looking_back(_)) => <button

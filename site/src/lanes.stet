@@ -1,5 +1,6 @@
 // The hall as it's played: the herald, and a lane for each line.
 import ./cast { clerk_name }
+import ./clock
 import ./game
 import ./hall { Desk, Line, line_count }
 import ./herald { Herald }
@@ -11,7 +12,7 @@ pub view Lanes() {
     class="play"
     class.running={game.shown.is_running()}
     class.hurried={game.shown.chosen() is not none}
-    style.--minute="{game.minute_length.ms()}ms"
+    style.--minute="{clock.minute_length.ms()}ms"
   >
     <Herald/>
     <div class="hall light" key={game.shown.hall}>

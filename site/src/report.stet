@@ -76,7 +76,7 @@ view Findings() {
   <article id="findings" class="report" tabindex="-1" aria-labelledby="scope">
     <header>
       <div id="scope" class="scope">{game.scope.label()}</div>
-      <button class="primary" on.click={game.return_to_hall()}>"Back to the hall"</button>
+      <button class="primary" on.click={game.move_on_from_report()}>"Back to the hall"</button>
     </header>
     <Verdict entries={@entries}/>
     if not @entries.is_empty() {
