@@ -1,6 +1,6 @@
 import widgets/dialog
 import widgets/tabs
-import ./dealer { afternoons_per_term }
+import ./calendar
 import ./game
 import ./lanes { Lanes }
 import ./practice { halls_per_practice }
@@ -54,10 +54,8 @@ view Page() {
 }
 
 view Occasion() {
-  live term_end = (game.date.number / afternoons_per_term + 1) * afternoons_per_term
-
   match game.detour {
-    none => "Afternoon {game.date.number + 1} of {@term_end}"
+    none => "Afternoon {game.date.number + 1} of {calendar.last_in_term(game.date.number) + 1}"
     some(:looking_back(date)) => "Looking back at afternoon {date.number + 1}"
     some(:practicing(practice)) => {
       <span>"Practice {practice.round() + 1} of {halls_per_practice}"</span>

@@ -1,10 +1,13 @@
 // Deals each afternoon's hall. All of the game's chance is spent here, before the doors open.
+//
+// A saved diary holds its seed and none of its halls, so Look back deals each one again. Old
+// diaries depend on the exact draws: on the streams, the staff, each range, the order of the draws
+// and which halls are refused. Change any of that, and they get other halls and lose Look back.
 import random { Rng }
+import ./calendar { afternoons_per_term }
 import ./clerk { Clerk, Petition, most_scrolls, reveals_rates }
 import ./hall { Hall, Line, line_count }
 import ./lure { Lure }
-
-pub const afternoons_per_term = 8
 
 // The most people who wait in one line at the bell. The picture has room for them and the player.
 pub const longest_queue = 7
@@ -40,15 +43,21 @@ spec fn is_first_or_second(lure: Lure, hall: Hall) -> Bool {
   }
 }
 
+// Each hall and each term has a stream of its own, so that any can be dealt without those before
+// it. Halls take a seed's even streams and terms take its odd ones, so that no two share their
+// draws.
+fn hall_stream(seed: Int, afternoon: Size) -> Rng { random.stream(seed, 2 * afternoon) }
+
+fn winners_stream(seed: Int, term: Size) -> Rng { random.stream(seed, 2 * term + 1) }
+
 // Returns the hall for an afternoon, which counts from 0. The same seed always deals the same one.
 pub fn deal(seed: Int, afternoon: Size) -> Hall {
-  claim result.lines[result.quickest].lure
-    == winners(seed, afternoon / afternoons_per_term)[afternoon % afternoons_per_term]
+  claim result.lines[result.quickest].lure == winners(seed, afternoon / 8)[afternoon % 8]
   claim every line in result.lines { 3 <= line.waiting.size <= 7 }
   claim keeps_dealers_rules(result)
 
-  winner = winners(seed, afternoon / afternoons_per_term)[afternoon % afternoons_per_term]
-  var rng = random.stream(seed, 2 * afternoon)
+  winner = winners(seed, calendar.term_index(afternoon))[calendar.day_in_term(afternoon)]
+  var rng = hall_stream(seed, afternoon)
   hall_won_by(winner, edit rng)
 }
 
@@ -94,8 +103,8 @@ fn tempting_hall(winner: Lure, practiced: Lure, edit rng: Rng) -> Hall {
 fn winners(seed: Int, term: Size) -> List<Lure> {
   claim result.size == 8 and every lure: Lure { result.count_of(lure) == 2 }
 
-  var lures = Lure.all.repeat(afternoons_per_term / line_count)
-  var rng = random.stream(seed, 2 * term + 1)
+  var lures = Lure.all.repeat(afternoons_per_term / Lure.all.size)
+  var rng = winners_stream(seed, term)
   rng.shuffle(edit lures)
   lures
 }

@@ -1,5 +1,5 @@
 // What a diary says about the player's habits.
-import ./dealer { afternoons_per_term }
+import ./calendar { afternoons_per_term }
 import ./diary { Entry }
 import ./lure { Lure }
 

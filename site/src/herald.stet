@@ -1,7 +1,7 @@
 // The announcement above the hall, which says what's happening and what to do next.
 import icons { Icon }
+import ./calendar
 import ./cast { clerk_name }
-import ./dealer { afternoons_per_term }
 import ./diary { Entry }
 import ./game
 import ./hall { Desk }
@@ -76,7 +76,7 @@ view Actions() {
       <Icon name={icons.rotate_ccw}/>"Watch again"
     </button>
     :racing(_, _) | :settled(_) => match game.detour {
-      none if (game.date.number + 1) % afternoons_per_term == 0 => <Onward
+      none if game.date.number == calendar.last_in_term(game.date.number) => <Onward
         label="Read your report"
         on.go={game.open_report()}
       />

@@ -1,7 +1,7 @@
 // The report on the player's habits.
 import widgets/dialog
 import ./afternoon_list { AfternoonList }
-import ./dealer { afternoons_per_term }
+import ./calendar { afternoons_per_term }
 import ./diary { Entry }
 import ./game
 import ./habits

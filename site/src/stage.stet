@@ -1,6 +1,7 @@
 // What the hall shows: the real afternoon, or a detour that the real one waits for.
 import ./afternoon { Afternoon }
-import ./dealer { afternoons_per_term, deal, no_lure_wins_thrice }
+import ./calendar
+import ./dealer { deal, no_lure_wins_thrice }
 import ./diary { Date, Entry }
 import ./habits
 import ./hall { Desk, line_count }
@@ -90,8 +91,7 @@ pub fn Stage.warning(self, entries: [Entry]) -> List<Lure> {
 
   // Another tab may have erased this afternoon.
   if @date.number >= entries.size { return [] }
-  first = @date.number - @date.number % afternoons_per_term
-  habits.forming(entries[first..@date.number + 1])
+  habits.forming(entries[calendar.first_in_term(@date.number)..@date.number + 1])
 }
 
 // Whoever takes one kind of line in the first five halls that a term deals is warned of it by the

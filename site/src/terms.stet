@@ -1,5 +1,5 @@
 // Which afternoons a report speaks of. Terms count from 0, as afternoons do.
-import ./dealer { afternoons_per_term }
+import ./calendar { afternoons_per_term }
 import ./diary { Entry }
 import ./habits { count_right, forming, minutes_lost, reliance_on }
 import ./lure { Lure }
@@ -47,16 +47,16 @@ pub fn terms_of(afternoons: [Played]) -> List<Term> {
     .sorted_by(term => -term.index)
 }
 
-fn by_term(afternoons: [Played]) -> Map<Size, List<Played>> { afternoons.group_by(term_index) }
+fn by_term(afternoons: [Played]) -> Map<Size, List<Played>> { afternoons.group_by(own_term) }
 
-fn term_index(one: Played) -> Size { one.number / afternoons_per_term }
+fn own_term(one: Played) -> Size { calendar.term_index(one.number) }
 
 // Whatever is summed over the afternoons, the terms' sums add up to that of them all.
 proof fn any_sum_adds_up(afternoons: [Played], figure: fn(Entry) -> Int) {
   claim terms_of(afternoons).sum(term => entries_of(term.afternoons).sum(figure))
     == entries_of(afternoons).sum(figure)
 
-  sum_by_groups(afternoons, term_index, by_term(afternoons), one => figure(one.entry))
+  sum_by_groups(afternoons, own_term, by_term(afternoons), one => figure(one.entry))
   spec groups = by_term(afternoons)
   spec unsorted = groups.map((index, own) => Term { index, afternoons: own })
   prove is_permutation(terms_of(afternoons), unsorted)
@@ -143,7 +143,7 @@ pub fn Scope.select(self, afternoons: [Played]) -> List<Played> {
   }
 
   match self {
-    :term(index) => afternoons.filter(one => term_index(one) == index)
+    :term(index) => afternoons.filter(one => own_term(one) == index)
     :all_afternoons => afternoons.list()
   }
 }
