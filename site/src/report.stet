@@ -8,30 +8,8 @@ import ./habits
 import ./lure { Lure }
 import ./term_list { TermList }
 import ./terms
+import ./titles { advice, title_for }
 import ./warning { Warning }
-
-table Portrait | heading: Str        | title: Str              | advice: Str {
-  heads        | "Head count"        | "Counter of Heads"      | "A short line can hide a lot of reading."
-  scrolls      | "Scroll count"      | "Weigher of Scrolls"    | "Even one scroll costs a whole greeting."
-  motion       | "Latest movement"   | "Chaser of Motion"      | "One step forward says little about the next."
-  horse        | "None of the three" | "Backer of Dark Horses" | "The obvious line isn’t always a trap."
-}
-
-table portrait(followed: Lure) -> Portrait {
-  :fewest_heads   => :heads
-  :fewest_scrolls => :scrolls
-  :moved_last     => :motion
-  :dark_horse     => :horse
-}
-
-pub fn title_for(entries: [Entry]) -> Text? {
-  match habits.verdict(entries) {
-    :too_early => none
-    :leaning(lures, _) => lures.map(one => "{portrait(one).title}").join(" and ")
-    :sharp => "Reader of Clerks"
-    :scattered => "Wanderer of the Hall"
-  }
-}
 
 pub view Report() {
   <div class="parchment light">
@@ -104,7 +82,7 @@ view Verdict(entries: [Entry]) {
     :leaning(lures, is_strong) => {
       strength = if is_strong { "clearly" } else { "may" }
       for one in lures {
-        <p>"You {strength} overweight {one.line}. {portrait(one).advice}"</p>
+        <p>"You {strength} overweight {one.line}. {advice(one)}"</p>
       }
     }
     :sharp => <p>"You’re hard to fool, and no shortcut has a hold on you."</p>
@@ -114,16 +92,23 @@ view Verdict(entries: [Entry]) {
   }
 }
 
+table gauge_heading(lure: Lure) -> Str {
+  :fewest_heads   => "Head count"
+  :fewest_scrolls => "Scroll count"
+  :moved_last     => "Latest movement"
+  :dark_horse     => "None of the three"
+}
+
 view Gauge(followed: Lure, entries: [Entry]) {
   live reliance = habits.reliance_on(followed, entries)
 
   <section class="gauge" class.over={habits.verdict(entries).names(followed)}>
     <header>
-      <h3>{portrait(followed).heading}</h3>
+      <h3>{gauge_heading(followed)}</h3>
       <span class="cost">"Cost you {@reliance.minutes_lost} min"</span>
       <button
         class="small"
-        aria-label="Practice {portrait(followed).heading}"
+        aria-label="Practice {gauge_heading(followed)}"
         on.click={game.begin_practice(followed)}
       >
         "Practice"

@@ -4,8 +4,8 @@ import extra/data_table { Query, column }
 import extra/data_table/pagination { Pagination }
 import ./game
 import ./habits
-import ./report
 import ./terms { Scope, Term }
+import ./titles { title_for }
 
 const terms_per_page = 10
 
@@ -19,7 +19,7 @@ fn row_for(term: Term) -> TermRow {
     index: term.index,
     right: "{habits.count_right(entries)} of {entries.size}",
     lost: "{habits.minutes_lost(entries)} min",
-    title: report.title_for(entries) else "No title yet",
+    title: title_for(entries) else "No title yet",
   }
 }
 

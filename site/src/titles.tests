@@ -1,7 +1,5 @@
 // The report's titles, their advice and the gauges that they turn red.
 import test_tabs { css }
-import ./diary { Entry }
-import ./habits
 import ./playing { open_report, open_report_on_all }
 import ./samples { term_of }
 
@@ -50,14 +48,14 @@ const wanderer: List<Text> = [
 ]
 
 test "in one term, four picks of a kind are no habit, five are a maybe, and six are clear" {
-  advice = "overweight the line with the fewest heads. A short line can hide a lot of reading."
+  sentence = "overweight the line with the fewest heads. A short line can hide a lot of reading."
   four = term_of([0, 0, 1, 0, 0, 3, 2, 1])
   expect habits.count_right(four) == 3
   expect verdict_shown(four) == wanderer
   expect verdict_shown(term_of([0, 0, 1, 0, 0, 0, 2, 3]))
-    == ["Counter of Heads", "You may {advice}"]
+    == ["Counter of Heads", "You may {sentence}"]
   expect verdict_shown(term_of([0, 0, 1, 0, 0, 0, 0, 3]))
-    == ["Counter of Heads", "You clearly {advice}"]
+    == ["Counter of Heads", "You clearly {sentence}"]
 }
 
 test "two misses on one kind of line still leave a reader of clerks" {
@@ -65,7 +63,7 @@ test "two misses on one kind of line still leave a reader of clerks" {
 }
 
 test "in two terms, seven picks of a kind are no habit, eight or nine a maybe, and ten clear" {
-  advice = "overweight the line that moved last. One step forward says little about the next."
+  sentence = "overweight the line that moved last. One step forward says little about the next."
   first = term_of([0, 0, 1, 1, 2, 2, 0, 1])
   seven = first + term_of([2, 2, 2, 3, 3, 3, 2, 2])
   expect habits.count_right(seven) == 6
@@ -75,7 +73,8 @@ test "in two terms, seven picks of a kind are no habit, eight or nine a maybe, a
     ([2, 2, 2, 2, 2, 2, 2, 3], "may"),
     ([2, 2, 2, 2, 2, 2, 2, 2], "clearly"),
   ] {
-    expect verdict_shown(first + term_of(second)) == ["Chaser of Motion", "You {strength} {advice}"]
+    expect verdict_shown(first + term_of(second))
+      == ["Chaser of Motion", "You {strength} {sentence}"]
   }
 }
 
