@@ -6,7 +6,7 @@ fn Afternoon.pass(edit self, minutes: Int) {
 
 fn Afternoon.served(self) -> List<Int> { List.filled_by(4, desk => Int(@progress(desk).served)) }
 
-fn at_the_bell() -> Afternoon {
+fn at_tea() -> Afternoon {
   var afternoon = Afternoon(sample_hall())
   afternoon.watch()
   afternoon.pass(27)
@@ -28,29 +28,29 @@ test "nobody can join until the whole preview has been shown" {
   expect afternoon.join(0)
 }
 
-test "the clerks wait at the bell for as long as the player thinks" {
-  var afternoon = at_the_bell()
+test "the clerks wait at tea for as long as the player thinks" {
+  var afternoon = at_tea()
   afternoon.pass(500)
-  expect afternoon == at_the_bell()
+  expect afternoon == at_tea()
 }
 
-test "a second viewing ends at the same bell, and can be skipped" {
-  var afternoon = at_the_bell()
+test "a second viewing ends at tea as the first did, and can be skipped" {
+  var afternoon = at_tea()
   afternoon.watch()
   expect afternoon.served() == [0, 0, 0, 0]
   afternoon.pass(27)
-  expect afternoon == at_the_bell()
+  expect afternoon == at_tea()
   afternoon.watch()
   afternoon.pass(3)
   expect not afternoon.join(2)
   afternoon.skip()
-  expect afternoon == at_the_bell()
+  expect afternoon == at_tea()
   expect afternoon.join(2)
   expect afternoon.served() == [3, 3, 2, 3]
 }
 
 test "the race goes on until the last ghost arrives" {
-  var afternoon = at_the_bell()
+  var afternoon = at_tea()
   expect afternoon.join(2)
   expect not afternoon.join(1)
   afternoon.pass(29)

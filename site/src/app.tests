@@ -26,7 +26,7 @@ fn read_line(tab: BrowserTab, desk: Int) -> SeenLine {
   SeenLine { name, heads: carried.size, scrolls: carried.sum(), greeting, per_scroll }
 }
 
-// Watches to the bell, and returns the desk that was still working when the others had stopped.
+// Watches until tea, and returns the desk that was still working when the others had stopped.
 fn watch_for_last_mover(tab: BrowserTab) -> Int {
   expect becomes_true(whole_preview, () => tab.count(css(".teacup")) == 3)
   desk = [0, 1, 2, 3].find_where(desk => tab.count(css(".desk-{desk} .teacup")) == 0) else never

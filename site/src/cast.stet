@@ -1,4 +1,5 @@
 // Names and clothes. They say nothing about anyone's speed, since they never see the hall's seed.
+// A `cast_number` chooses one set of them. A real afternoon's is its own number.
 import random
 import ./hall { Desk, line_count }
 
@@ -20,13 +21,13 @@ pub type Hat = hood | feather | cone | straw | turban | bare
 pub data Outfit { robe: Literal, skin: Literal, hat: Hat }
 
 // The clerks have new names each afternoon, so that nobody expects yesterday's pace of them.
-pub fn clerk_name(afternoon: Size, desk: Desk) -> Text {
-  names[(afternoon * line_count + desk) % names.size]
+pub fn clerk_name(cast_number: Size, desk: Desk) -> Text {
+  names[(cast_number * line_count + desk) % names.size]
 }
 
 // `person` counts the petitioners in a line, from the first to be heard.
-pub fn outfit(afternoon: Size, desk: Desk, person: Size) -> Outfit {
-  var rng = random.stream(afternoon * line_count + desk, person)
+pub fn outfit(cast_number: Size, desk: Desk, person: Size) -> Outfit {
+  var rng = random.stream(cast_number * line_count + desk, person)
   Outfit {
     robe: robes[rng.below(robes.size)],
     skin: skins[rng.below(skins.size)],
@@ -34,6 +35,6 @@ pub fn outfit(afternoon: Size, desk: Desk, person: Size) -> Outfit {
   }
 }
 
-pub fn clerk_skin(afternoon: Size, desk: Desk) -> Literal {
-  skins[(afternoon + 3 * desk) % skins.size]
+pub fn clerk_skin(cast_number: Size, desk: Desk) -> Literal {
+  skins[(cast_number + 3 * desk) % skins.size]
 }

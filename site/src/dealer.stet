@@ -9,7 +9,7 @@ import ./clerk { Clerk, Petition, most_scrolls, reveals_rates }
 import ./hall { Hall, Line, line_count }
 import ./lure { Lure }
 
-// The most people who wait in one line at the bell. The picture has room for them and the player.
+// The most people who wait in one line at tea. The picture has room for them and the player.
 pub const longest_queue = 7
 
 // These range from the chatty, who skim, to the curt, who read every word.

@@ -14,7 +14,7 @@ pub live entries = @keeper.diary.entries
 var on_stage = Stage(@keeper.diary.next_date())
 pub live date = @on_stage.date
 pub live shown = @on_stage.shown()
-pub live cast = @on_stage.cast()
+pub live cast_number = @on_stage.cast_number()
 pub live detour = @on_stage.detour?.purpose
 pub live warning = @on_stage.warning(@entries)
 

@@ -49,7 +49,7 @@ pub fn minutes_lost(entries: [Entry]) -> Int { entries.sum(entry => entry.minute
 data Lean { lures: List<Lure>, excess: Int }
 
 // Over n afternoons, guessing alone gives an excess whose standard deviation is 0.43 √n. A lean has
-// to be 2.3 times that, and a strong one 3.3 times.
+// to be 2.3 times that, and a clear one 3.3 times.
 fn lean_in(entries: [Entry]) -> Lean? {
   claim (result is not none) == any lure: Lure { is_habit(lure, entries) }
   claim if result is some(lean) {
@@ -65,7 +65,7 @@ fn lean_in(entries: [Entry]) -> Lean? {
 }
 
 // A player who isn't leaning is sharp if three picks in four were right, and otherwise scattered.
-pub type Verdict = too_early | leaning(lures: List<Lure>, is_strong: Bool) | sharp | scattered
+pub type Verdict = too_early | leaning(lures: List<Lure>, is_clear: Bool) | sharp | scattered
 
 pub fn Verdict.names(self, lure: Lure) -> Bool { self is :leaning(lures, _) and lures.has(lure) }
 
@@ -84,10 +84,10 @@ pub fn verdict(entries: [Entry]) -> Verdict {
     }
   }
 
-  // A habit is strong from an excess of √(2n).
-  claim if result is :leaning(lures, is_strong) {
+  // A habit is clear from an excess of √(2n).
+  claim if result is :leaning(lures, is_clear) {
     every lure in lures {
-      is_strong == (overweight(lure, entries) * overweight(lure, entries) >= 2 * entries.size)
+      is_clear == (overweight(lure, entries) * overweight(lure, entries) >= 2 * entries.size)
     }
   }
 

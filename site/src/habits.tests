@@ -131,9 +131,9 @@ test "of all the ways to guess through a term, few are told of a habit" {
   var named = 0, clear = 0
   for way in 0..4.pow(8) {
     entries = List.filled_by(8, day => choices[way / 4.pow(day) % 4][day])
-    if verdict(entries) is :leaning(_, is_strong) {
+    if verdict(entries) is :leaning(_, is_clear) {
       named += 1
-      if is_strong { clear += 1 }
+      if is_clear { clear += 1 }
     }
   }
 

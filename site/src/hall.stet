@@ -132,7 +132,7 @@ pub fn Hall.checked(lines: [Line]) -> Hall? {
   Hall { lines: lines.list(), quickest }
 }
 
-// The bell rings a minute after the last clerk stops, so that the last shuffle can be seen.
+// Tea is called a minute after the last clerk stops, so that the last shuffle can be seen.
 pub fn Hall.preview_minutes(self) -> Int {
   claim every line in @lines { line.moved_at() < result }
   claim every line in @lines {

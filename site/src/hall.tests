@@ -1,6 +1,6 @@
 import ./samples { sample_hall, sample_lines }
 
-test "a hall knows its waits, its places and its bell" {
+test "a hall knows its waits, its places and when tea is" {
   hall = sample_hall()
   expect hall.lines.map(line => line.wait()) == [48, 30, 42, 56]
   expect hall.lines.map(line => line.moved_at()) == [21, 20, 19, 26]

@@ -39,7 +39,7 @@ view Announcement() {
       <p>"The clerks will all start again together. Whose line will be cleared first?"</p>
     }
     :racing(chosen, _) => {
-      <h2>"You join {clerk_name(game.cast, chosen)}’s line"</h2>
+      <h2>"You join {clerk_name(game.cast_number, chosen)}’s line"</h2>
       <p>"Your ghosts try the other three."<UnsavedPick/></p>
     }
     :settled(chosen) => <Outcome chosen={chosen}/>
@@ -48,7 +48,7 @@ view Announcement() {
 
 view Outcome(chosen: Desk) {
   live entry = Entry(game.shown.hall, chosen)
-  live winner = clerk_name(game.cast, game.shown.hall.quickest)
+  live winner = clerk_name(game.cast_number, game.shown.hall.quickest)
 
   if @entry.is_right() {
     <h2 class="won">"You picked the quickest line!"</h2>

@@ -24,7 +24,7 @@ pub view Lanes() {
 
 view Lane(desk: Desk) {
   live line = game.shown.hall.lines[desk]
-  live name = clerk_name(game.cast, desk)
+  live name = clerk_name(game.cast_number, desk)
 
   <section
     class="lane desk-{desk}"
@@ -33,7 +33,7 @@ view Lane(desk: Desk) {
   >
     <ClerkCard name={@name} line={@line}/>
     <div class="room">
-      <Scene afternoon={game.shown} number={game.cast} desk={desk}/>
+      <Scene afternoon={game.shown} cast_number={game.cast_number} desk={desk}/>
       <div class="floor">
         if game.shown.chosen() is not none {
           <Tape
@@ -70,8 +70,13 @@ view ClerkCard(name: Str, line: Line) {
     if game.shown.phase is :settled(_) {
       <div class="nameplate"><h3>{name}</h3><span class="lure">{line.lure.label}</span></div>
       <p class="sum">
-        <Term class="greeting" count={line.heads()} unit="greetings" rate={line.clerk.greeting}/>
-        <Term class="reading" count={line.scrolls()} unit="scrolls" rate={line.clerk.per_scroll}/>
+        <SumPart class="greeting" count={line.heads()} unit="greetings" rate={line.clerk.greeting}/>
+        <SumPart
+          class="reading"
+          count={line.scrolls()}
+          unit="scrolls"
+          rate={line.clerk.per_scroll}
+        />
       </p>
     } else {
       <h3>{name}</h3>
@@ -87,7 +92,7 @@ view ClerkCard(name: Str, line: Line) {
   </div>
 }
 
-view Term(count: Int, unit: Str, rate: Int, ...i) {
+view SumPart(count: Int, unit: Str, rate: Int, ...i) {
   <span><i ...></i>"{count} {unit} × {rate} min = {count * rate}"</span>
 }
 

@@ -79,8 +79,8 @@ view Verdict(entries: [Entry]) {
       <p>"Play {left.with_noun("more afternoon", "more afternoons")} to earn your title."</p>
       <Warning lures={habits.forming(entries)}/>
     }
-    :leaning(lures, is_strong) => {
-      strength = if is_strong { "clearly" } else { "may" }
+    :leaning(lures, is_clear) => {
+      strength = if is_clear { "clearly" } else { "may" }
       for one in lures {
         <p>"You {strength} overweight {one.line}. {advice(one)}"</p>
       }

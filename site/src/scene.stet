@@ -10,7 +10,7 @@ import ./hall { Desk }
 const front_of_line = 148
 const spacing = 58
 
-pub view Scene(afternoon: Afternoon, number: Size, desk: Desk) {
+pub view Scene(afternoon: Afternoon, cast_number: Size, desk: Desk) {
   live line = afternoon.hall.lines[desk]
   live queue = @line.heard + @line.waiting
   live progress = shown_progress(afternoon, desk)
@@ -23,14 +23,14 @@ pub view Scene(afternoon: Afternoon, number: Size, desk: Desk) {
   >
     <Room/>
     <ClerkAtDesk
-      skin={cast.clerk_skin(number, desk)}
+      skin={cast.clerk_skin(cast_number, desk)}
       activity={@progress.activity}
       scrolls={@queue.get(@progress.served) else 0}
     />
     for person, scrolls in @queue key person {
       <InLine class="petitioner" place={person - @progress.served}>
         <Petitioner
-          outfit={cast.outfit(number, desk, person)}
+          outfit={cast.outfit(cast_number, desk, person)}
           scrolls={scrolls}
           held={still_held(scrolls, person, @progress)}
         />

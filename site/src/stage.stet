@@ -10,8 +10,8 @@ import ./practice { Practice }
 
 pub type Purpose = looking_back(date: Date) | practicing(practice: Practice)
 
-// `cast` is the number of the afternoon whose names and clothes it has.
-pub type Detour { afternoon: Afternoon, cast: Size, pub readonly purpose: Purpose }
+// `cast_number` chooses its names and clothes, as a real afternoon's own number does.
+pub type Detour { afternoon: Afternoon, cast_number: Size, pub readonly purpose: Purpose }
   claim match @purpose {
     // A past afternoon stays over, so no line can be joined in it.
     :looking_back(_) => @afternoon.phase is :settled(_)
@@ -46,8 +46,8 @@ pub fn Stage.shown(self) -> read Afternoon {
   if @detour is some(detour) { detour.afternoon } else { @today }
 }
 
-// The afternoon whose names and clothes are on show.
-pub fn Stage.cast(self) -> Size { @detour?.cast else @date.number }
+// Which names and clothes are on show.
+pub fn Stage.cast_number(self) -> Size { @detour?.cast_number else @date.number }
 
 pub fn Stage.watch(edit self) {
   if edit @detour is some(detour) { detour.afternoon.watch() } else { @today.watch() }
@@ -131,7 +131,7 @@ pub fn result_of(date: Date, entry: Entry) -> Afternoon? {
 // Returns false if there's no result to show.
 pub fn Stage.look_back(edit self, date: Date, entry: Entry) -> Bool {
   afternoon = result_of(date, entry) else return false
-  @detour = Detour { afternoon, cast: date.number, purpose: :looking_back(date) }
+  @detour = Detour { afternoon, cast_number: date.number, purpose: :looking_back(date) }
   true
 }
 
@@ -143,16 +143,16 @@ pub fn Stage.begin_practice(edit self, seed: u64, lure: Lure) {
 
 // Does nothing unless a practice's race is over, and it has another hall.
 pub fn Stage.begin_next_hall(edit self) {
-  some(Detour { afternoon, cast, purpose: :practicing(so_far) }) = @detour else return
+  some(Detour { afternoon, cast_number, purpose: :practicing(so_far) }) = @detour else return
   :settled(chosen) = afternoon.phase else return
   var practice = so_far
-  if practice.move_on(chosen) { @detour = practice_hall(practice, cast + 1) }
+  if practice.move_on(chosen) { @detour = practice_hall(practice, cast_number + 1) }
 }
 
-fn practice_hall(take practice: Practice, cast: Size) -> Detour {
+fn practice_hall(take practice: Practice, cast_number: Size) -> Detour {
   var afternoon = Afternoon(practice.hall())
   afternoon.watch()
-  Detour { afternoon, cast, purpose: :practicing(practice) }
+  Detour { afternoon, cast_number, purpose: :practicing(practice) }
 }
 
 pub fn Stage.end_detour(edit self) { @detour = none }

@@ -32,7 +32,7 @@ test "the real afternoon waits through a look back" {
   stage.watch()
   stage.tick()
   expect stage.join(3) is none
-  expect stage.shown().phase == :settled(0) and stage.cast() == 2
+  expect stage.shown().phase == :settled(0) and stage.cast_number() == 2
   stage.end_detour()
   expect stage == left
 }
@@ -49,7 +49,7 @@ test "the real afternoon waits through a practice, which gives nothing to save" 
   stage.begin_practice(7, :moved_last)
   for hall in dealer.deal_practice(7, :moved_last) {
     expect stage.shown().hall == hall and stage.shown().phase == :watching(0)
-    expect stage.cast() % 8 != 16 % 8
+    expect stage.cast_number() % 8 != 16 % 8
     while stage.shown().is_running() { stage.tick() }
     expect stage.join(1) is none
     stage.begin_next_hall()
