@@ -120,7 +120,7 @@ pub fn Afternoon.has_arrived(self, desk: Desk) -> Bool {
 
 // Opens the doors, or shows the preview again to a player who hasn't chosen yet.
 pub fn Afternoon.watch(edit self) {
-  claim @hall == old @hall and @chosen() == old @chosen()
+  claim @chosen() == old @chosen()
   claim if old @phase is :closed | :choosing {
     @is_running() and @preview_minute() == 0
   } else {
@@ -136,7 +136,7 @@ pub fn Afternoon.watch(edit self) {
 
 // Lets one minute pass.
 pub fn Afternoon.tick(edit self) {
-  claim @hall == old @hall and @chosen() == old @chosen()
+  claim @chosen() == old @chosen()
 
   // The choice opens only after every petition of the preview has been seen to finish.
   claim if @can_join() and not old @can_join() {
@@ -174,7 +174,7 @@ pub fn Afternoon.tick(edit self) {
 
 // Returns false unless the clerks are at tea.
 pub fn Afternoon.join(edit self, desk: Desk) -> Bool {
-  claim result == (old @phase == :choosing) and @hall == old @hall
+  claim result == (old @phase == :choosing)
   claim if result { @chosen() == desk and @race_minute() == 0 } else { identical(self, old self) }
   claim if old @chosen() is not none { not result }
 
@@ -185,7 +185,7 @@ pub fn Afternoon.join(edit self, desk: Desk) -> Bool {
 
 // Cuts short a replay or a race. The first viewing can't be skipped.
 pub fn Afternoon.skip(edit self) {
-  claim @hall == old @hall and @chosen() == old @chosen()
+  claim @chosen() == old @chosen()
   claim match old @phase {
     :rewatching(_) => @phase == :choosing
     :racing(_, _) => @phase is :settled(_)

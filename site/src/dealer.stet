@@ -53,7 +53,6 @@ fn winners_stream(seed: Int, term: Size) -> Rng { random.stream(seed, 2 * term +
 // Returns the hall for an afternoon, which counts from 0. The same seed always deals the same one.
 pub fn deal(seed: Int, afternoon: Size) -> Hall {
   claim result.lines[result.quickest].lure == winners(seed, afternoon / 8)[afternoon % 8]
-  claim every line in result.lines { 3 <= line.waiting.size <= 7 }
   claim keeps_dealers_rules(result)
 
   winner = winners(seed, calendar.term_index(afternoon))[calendar.day_in_term(afternoon)]

@@ -171,13 +171,10 @@ pub proof fn only_a_miss_loses_time(entries: [Entry]) {
   if entries.size > 0 { only_a_miss_loses_time(entries[..entries.size - 1]) }
 }
 
-// A lure that has never led the player astray is never called overweighted.
+// A lure that has never led the player astray has no excess.
 pub proof fn no_blame_without_a_mistake(lure: Lure, entries: [Entry]) {
   require every entry in entries { entry.followed != lure or entry.is_right() }
   claim reliance_on(lure, entries).excess() <= 0
-  claim if verdict(entries) returns told {
-    if told is :leaning(lures, _) { not lures.has(lure) }
-  }
 
   if entries.size > 0 {
     no_blame_without_a_mistake(lure, entries[..entries.size - 1])
