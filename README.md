@@ -213,7 +213,8 @@ tested.
 ## What's only tested
 
 Run `stet test --thorough --scripts`, which needs Chromium and takes about five minutes. For one
-file, run `stet test site/src/saving.tests`. Every other rule above is only tested, including the rest of saving, other tabs, and what the page draws and says. So are these:
+file, run `stet test site/src/saving.tests`. Every other rule above is only tested, including the
+rest of saving, other tabs, and what the page draws and says. So are these:
 
 - The dealer finds a hall, with a short preview and a last shuffle that stands out. No desk is the
   lucky one, and no afternoon of a term or a practice favors a kind.
