@@ -1,6 +1,6 @@
 // The whole page, played as a careful player would, and at random.
 import test_tabs { BrowserTab, becomes_true, css }
-import ./playing { open_game, open_report, waits, warnings, whole_preview }
+import ./playing { open_game, open_report, time_to_tea, warnings }
 import ./samples { learner }
 
 // A line as a careful player works it out. Nothing here comes from the game's own code.
@@ -28,9 +28,9 @@ fn read_line(tab: BrowserTab, desk: Int) -> SeenLine {
 
 // Watches until tea, and returns the desk that was still working when the others had stopped.
 fn watch_for_last_mover(tab: BrowserTab) -> Int {
-  expect becomes_true(whole_preview, () => tab.count(css(".teacup")) == 3)
+  expect becomes_true(time_to_tea, () => tab.count(css(".teacup")) == 3)
   desk = [0, 1, 2, 3].find_where(desk => tab.count(css(".desk-{desk} .teacup")) == 0) else never
-  expect becomes_true(whole_preview, () => tab.is_visible("Tea break. Pick your line!"))
+  expect becomes_true(time_to_tea, () => tab.is_visible("Tea break. Pick your line!"))
   desk
 }
 

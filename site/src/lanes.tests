@@ -1,7 +1,7 @@
 import random
 import test_tabs { becomes_true, css, wait }
 import ./playing {
-  join_line, open_at_tea, open_game, wait_for_result, waits, watch_until_tea, whole_race,
+  join_line, open_at_tea, open_game, time_to_result, wait_for_result, waits, watch_until_tea,
 }
 import ./samples { learner, term_of }
 
@@ -37,7 +37,7 @@ test "ghosts join the other lines, and each arrives when its sum says" {
   tab.click("Join Tancred’s line")
   expect tab.is_visible("You join Tancred’s line")
   expect tab.count(css(".desk-2 .player")) == 1 and tab.count(css(".ghost-copy")) == 3
-  expect becomes_true(whole_race, () => tab.is_visible("Ghost · 1st"))
+  expect becomes_true(time_to_result, () => tab.is_visible("Ghost · 1st"))
   expect tab.texts(css(".stopwatch strong")) == ["37 min", "37 min", "37 min", "37 min"]
   expect tab.count(css(".desk-1 .petitioner .walker:not(.gone)")) == 0
 

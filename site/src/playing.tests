@@ -10,15 +10,15 @@ import test_tabs { BrowserTab, becomes_true, css, open_blank_tab, open_tab, wait
 import ./diary { Diary, Entry }
 
 // These are a little longer than any preview and any race take on the screen.
-pub const whole_preview = 16s
-pub const whole_race = 8s
+pub const time_to_tea = 16s
+pub const time_to_result = 8s
 
-pub fn wait_for_tea() { wait(whole_preview) }
+pub fn wait_for_tea() { wait(time_to_tea) }
 
-pub fn wait_for_result() { wait(whole_race) }
+pub fn wait_for_result() { wait(time_to_result) }
 
 pub fn wait_for_race_minute(tab: BrowserTab, minute: Int) {
-  expect becomes_true(whole_race, () => tab.texts(css(".stopwatch strong")).has("{minute} min"))
+  expect becomes_true(time_to_result, () => tab.texts(css(".stopwatch strong")).has("{minute} min"))
 }
 
 // Lets the other tabs hear of a save.

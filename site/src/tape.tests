@@ -1,5 +1,5 @@
 import test_tabs { becomes_true, css, wait }
-import ./playing { open_at_tea, open_game, whole_race }
+import ./playing { open_at_tea, open_game, time_to_result }
 
 with test_tabs
 
@@ -44,7 +44,7 @@ test "a trail keeps pace with the race" {
   expect tab.count(css(".trail .took")) == 0
 
   // Maud's line clears at minute 37, just as Tancred finishes a third petition.
-  expect becomes_true(whole_race, () => tab.is_visible("You · 1st"))
+  expect becomes_true(time_to_result, () => tab.is_visible("You · 1st"))
   expect tab.texts(css(".desk-2 .trail .took"))
     == ["5 scrolls took 11 min", "6 scrolls took 13 min", "6 scrolls took 13 min"]
 }
