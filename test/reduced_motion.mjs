@@ -34,9 +34,9 @@ async function partsThatMove(page) {
 }
 
 // With motion on, all four are seen to move, so the check can't pass by missing them.
-await Promise.all([["reduce", []], ["no-preference", parts]].map(([motion, expected]) => {
+for (const [motion, expected] of [["reduce", []], ["no-preference", parts]]) {
   const media = { "prefers-reduced-motion": motion };
-  return withPage({ width: 1280, height: 800, diary: diaryOfLength(0), media }, async page => {
+  await withPage({ width: 1280, height: 800, diary: diaryOfLength(0), media }, async page => {
     assert.deepEqual(await partsThatMove(page), expected, `what moves with “${motion}”`);
   });
-}));
+}
